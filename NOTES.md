@@ -1,0 +1,25 @@
+# Notes
+
+## Open questions about the spec
+- **What if a tile is updated at one mirror while it's withdrawn at another?** The spec says both
+  that a withdrawn tile never reappears and that new tiles which nobody else has seen are kept. We
+  take a withdrawal to cover the images that its mirror had heard of. An image that it hadn't heard
+  of counts as new and is kept, so the address then shows that image, and never a withdrawn one.
+  Letting the withdrawal win would make the outcome depend on whether its marker had been purged.
+- **Can a crash damage a mirror's disk?** We assume not. A mirror returns with all that it had
+  saved, however long ago that was. Restoring a mirror from an earlier backup isn't simulated, and
+  would need it to rejoin under a new id, or it would use its stamps twice.
+- **Can mirrors join or leave for good?** We assume not: the set is fixed for a run.
+
+## Rules that must always hold
+1. **A withdrawn tile never comes back.** Once a mirror has heard that an image was withdrawn or
+   replaced, it never holds that image again, however old the copy or the message that offers it,
+   and whether or not the marker still exists.
+2. **No new tile is lost.** An image only goes away if a publisher replaced or withdrew it, even if
+   its mirror was away for longer than markers last.
+3. **Once the network settles, all mirrors hold the same tiles,** and show the same image for each.
+4. **Every deletion marker is purged in the end,** even while a mirror is away, and stays purged.
+5. **Only differences travel.** Mirrors descend only where fingerprints disagree, and never send an
+   image that the other has said it knows of.
+
+## Other rules that a user would notice
