@@ -1,0 +1,83 @@
+// A bucket is what one mirror keeps for one range of tiles: the versions that it holds, and the
+// stamps of all the writes that it has heard of.
+//
+// A stamp that's been seen but isn't held is *retired*: its version was replaced, withdrawn or
+// purged. That's how a bucket remembers a withdrawal after the marker is gone, at no cost per tile.
+import ./stamps { MirrorId, Seen, Stamp }
+import ./tiles { Tile }
+
+pub type Image = List<u8>
+pub type Content = image(Image) | marker
+
+// `written_at` is by the author's clock, which may be wrong. It only picks among rival images and
+// times a marker's purge, and never decides whether an image is kept.
+pub data Version { tile: Tile, content: Content, written_at: Moment }
+
+// A tile has several versions when mirrors wrote it without having heard of each other's writes.
+pub type Bucket { pub readonly seen: Seen, pub readonly versions: Map<Stamp, Version> }
+  claim every stamp, _ in @versions { @seen.has(stamp) }
+  // What's retired stays retired, and so is never held again.
+  claim every method { keeps_retired(old self, self) }
+
+pub spec fn keeps_retired(before: Bucket, after: Bucket) -> Bool {
+  every stamp: Stamp {
+    if before.has_retired(stamp) { after.has_retired(stamp) }
+  }
+}
+
+pub fn Bucket.new() -> Bucket {
+  claim result.versions.is_empty() and every stamp: Stamp { not result.seen.has(stamp) }
+
+  Bucket { seen: Seen.new(), versions: Map() }
+}
+
+pub fn Bucket.has_retired(self, stamp: Stamp) -> Bool {
+  @seen.has(stamp) and not @versions.has(stamp)
+}
+
+// Stores a new version in place of all those that the bucket holds of its tile.
+pub fn Bucket.write(edit self, author: MirrorId, version: Version) -> Stamp {
+  claim result.author == author and not (old @seen).has(result)
+  claim @versions.get(result) == version
+  claim every stamp: Stamp {
+    @seen.has(stamp) == ((old @seen).has(stamp) or stamp == result)
+  }
+
+  claim every stamp, held in old @versions {
+    if held.tile == version.tile { @has_retired(stamp) } else { @versions.get(stamp) == held }
+  }
+
+  @versions.retain((_, held) => held.tile != version.tile)
+  stamp = @seen.issue(author)
+  @versions[stamp] = version
+  stamp
+}
+
+// Drops the markers that were written at or before `cutoff`. It needs nobody's agreement, since
+// `seen` still covers whatever they withdrew.
+pub fn Bucket.purge(edit self, cutoff: Moment) {
+  claim identical(@seen, old @seen)
+  claim every stamp, held in old @versions {
+    if held.content is :marker and held.written_at <= cutoff {
+      @has_retired(stamp)
+    } else {
+      @versions.get(stamp) == held
+    }
+  }
+
+  @versions.retain((_, held) => held.content is :image(_) or held.written_at > cutoff)
+}
+
+pub fn Bucket.oldest_marker(self) -> Moment? {
+  @versions
+    .filter_map((_, held) => if held.content is :marker { held.written_at } else { none })
+    .min()
+}
+
+// Returns what a reader of the tile gets. Among rival versions, an image beats a marker, and then
+// the later write wins, so buckets that hold the same versions give the same answer.
+pub fn Bucket.look_up(self, tile: Tile) -> Content? {
+  rivals = @versions.filter((_, held) => held.tile == tile).into_list()
+  winner = try rivals.max_by(((stamp, held)) => (held.content is :image(_), held.written_at, stamp))
+  winner.1.content
+}

@@ -1,0 +1,51 @@
+// Stamps name writes, and a version vector says which of them a mirror has heard of.
+
+pub type MirrorId = Size
+
+// A mirror numbers its own writes to each bucket from 1, so within a bucket no two writes have the
+// same stamp.
+pub data Stamp { author: MirrorId, serial: Int } where serial >= 1
+
+pub Stamp is Ordered
+
+// A version vector: a set of stamps that's stored as the latest serial of each author. Its size
+// depends on the number of mirrors, and not on how many tiles were ever written or withdrawn.
+pub type Seen { pub readonly latest: Map<MirrorId, Int> = Map() }
+  claim every _, serial in @latest { serial >= 1 }
+
+pub fn Seen.new() -> Seen {
+  claim every stamp: Stamp { not result.has(stamp) }
+
+  Seen {}
+}
+
+pub fn Seen.has(self, stamp: Stamp) -> Bool { stamp.serial <= @latest_of(stamp.author) }
+
+fn Seen.latest_of(self, author: MirrorId) -> Int { @latest.get(author) else 0 }
+
+// Adds a stamp for the author's next write, and returns it.
+pub fn Seen.issue(edit self, author: MirrorId) -> Stamp {
+  claim result.author == author and not (old self).has(result)
+  claim every stamp: Stamp { @has(stamp) == ((old self).has(stamp) or stamp == result) }
+
+  serial = @latest_of(author) + 1
+  @latest[author] = serial
+  Stamp { author, serial }
+}
+
+pub fn Seen.add_all(edit self, other: Seen) {
+  claim every stamp: Stamp { @has(stamp) == ((old self).has(stamp) or other.has(stamp)) }
+
+  for author, serial in other.latest {
+    invariant every id: MirrorId {
+      @latest_of(id)
+        == if _rest.has(id) {
+          (old self).latest_of(id)
+        } else {
+          max((old self).latest_of(id), other.latest_of(id))
+        }
+    }
+
+    if serial > @latest_of(author) { @latest[author] = serial }
+  }
+}
