@@ -81,3 +81,88 @@ pub fn Bucket.look_up(self, tile: Tile) -> Content? {
   winner = try rivals.max_by(((stamp, held)) => (held.content is :image(_), held.written_at, stamp))
   winner.1.content
 }
+
+// Tells a peer all that a bucket knows, without the versions that the peer has already seen. It's a
+// true statement about the past, so it's safe to apply late, twice or not at all.
+pub type Patch {
+  pub readonly seen: Seen,
+  pub readonly kept: Set<Stamp>,           // The sender holds these, and the peer had seen them.
+  pub readonly news: Map<Stamp, Version>,  // The sender holds these, and the peer hadn't.
+}
+  claim every stamp in @kept { @seen.has(stamp) }
+  claim every stamp, _ in @news { @seen.has(stamp) }
+
+pub fn Patch.holds(self, stamp: Stamp) -> Bool { @kept.has(stamp) or @news.has(stamp) }
+
+pub fn Patch.has_retired(self, stamp: Stamp) -> Bool { @seen.has(stamp) and not @holds(stamp) }
+
+pub fn Bucket.patch_for(self, peer: Seen) -> Patch {
+  claim identical(result.seen, @seen)
+  claim every stamp: Stamp {
+    result.kept.has(stamp) == (@versions.has(stamp) and peer.has(stamp))
+  }
+
+  claim every stamp: Stamp {
+    result.news.get(stamp) == if peer.has(stamp) { none } else { @versions.get(stamp) }
+  }
+
+  var kept = Set<Stamp>()
+  for stamp, _ in @versions {
+    if peer.has(stamp) { kept.add(stamp) }
+  }
+
+  Patch { seen: @seen, kept, news: @versions.filter((stamp, _) => not peer.has(stamp)) }
+}
+
+// The patch leaves out a version that this bucket has never seen, so it was made for another.
+pub type WrongPatch {}
+
+// Learns all that the patch's sender knew. Of the versions that only one side holds, those that the
+// other side has seen were retired there, and are dropped. The rest are new, and are kept.
+pub fn Bucket.apply(edit self, patch: Patch) {
+  claim fails == any stamp in patch.kept { not (old @seen).has(stamp) }
+  claim if fails { identical(self, old self) }
+  claim if succeeds {
+    every stamp: Stamp {
+      @seen.has(stamp) == ((old @seen).has(stamp) or patch.seen.has(stamp))
+    }
+  }
+
+  claim if succeeds {
+    every stamp: Stamp {
+      @has_retired(stamp) == ((old self).has_retired(stamp) or patch.has_retired(stamp))
+    }
+  }
+
+  // No version is altered or made up.
+  claim every stamp, held in @versions {
+    if (old @seen).has(stamp) {
+      (old @versions).get(stamp) == held
+    } else {
+      patch.news.get(stamp) == held
+    }
+  }
+
+  if patch.kept.any(stamp => not @seen.has(stamp)) { fail WrongPatch {} }
+
+  @versions.retain((stamp, _) => not patch.has_retired(stamp))
+  for stamp, version in patch.news {
+    invariant every other: Stamp {
+      @versions.get(other)
+        == if @seen.has(other) {
+          if patch.has_retired(other) { none } else { (old @versions).get(other) }
+        } else {
+          if _rest.has(other) { none } else { patch.news.get(other) }
+        }
+    }
+
+    if not @seen.has(stamp) { @versions[stamp] = version }
+  }
+
+  @seen.add_all(patch.seen)
+}
+
+// After the patch has been applied, says whether its sender still has something to learn from here.
+pub fn Bucket.is_ahead_of(self, patch: Patch) -> Bool {
+  @seen != patch.seen or @versions.size < patch.kept.size + patch.news.size
+}
