@@ -1,9 +1,11 @@
 // The rules that each mirror follows. They use no network, disk or clock: the caller passes in the
 // time, and saves `buckets` before it acts on what a method returns.
-import ./buckets { Bucket, Content, Image, Version, keeps_retired }
-import ./digests { Branch, Depth, Tree }
-import ./stamps { MirrorId, Stamp }
+import ./buckets { Bucket, Content, Image, Patch, Version, keeps_retired }
+import ./digests { Branch, Depth, Fingerprint, Tree }
+import ./stamps { MirrorId, Seen, Stamp }
 import ./tiles { Tile }
+
+part repair
 
 // All mirrors must use the same depth. Any marker life is safe, even 0s.
 pub data Policy { depth: Depth, marker_life: Duration }

@@ -40,3 +40,80 @@ test "a restart rebuilds all that was in memory" {
   _ = mirror.withdraw(harbor, at(1))
   expect Mirror.start(0, mirror.policy, mirror.buckets) == mirror
 }
+
+// Runs one whole repair on a perfect network, and returns its messages.
+fn repair(edit first: Mirror, edit second: Mirror) -> List<Message> {
+  var all = List<Message>(), turn: List<Message> = [first.begin_repair()], is_to_second = true
+  while not turn.is_empty() {
+    edit receiver = if is_to_second { second } else { first }
+    var replies = List<Message>()
+    for message in turn { replies.append(receiver.receive(message)) }
+    all.append(replace(edit turn, replies))
+    is_to_second = not is_to_second
+  }
+
+  all
+}
+
+fn versions_in(messages: [Message]) -> List<Version> {
+  messages.flat_map(message => match message {
+    :offer(_, patch) | :finish(_, patch) => patch.news.values()
+    :compare(_) | :ask(_, _) => List<Version>()
+  })
+}
+
+fn tile_numbered(number: Int) -> Tile { tiles.numbered(number) else panic("it's on the map") }
+
+// Returns two mirrors that hold the same 2,000 tiles.
+fn twins(depth: Depth) -> (Mirror, Mirror) {
+  var first = new_mirror(0, depth), second = new_mirror(1, depth)
+  for number in 0..2000 {
+    _ = first.publish(tile_numbered(number), "roads".bytes, at(0))
+  }
+
+  expect versions_in(repair(edit first, edit second)).size == 2000
+  (first, second)
+}
+
+test "mirrors that agree exchange one fingerprint" {
+  var (first, second) = twins(2)
+  expect repair(edit first, edit second) == [first.begin_repair()]
+}
+
+test "one changed tile costs one path down the tree and one image" {
+  depth = each(2, 3)
+  var (first, second) = twins(depth)
+  edit changed = if each(true, false) { first } else { second }
+  _ = changed.publish(harbor, "marina".bytes, at(1))
+
+  messages = repair(edit first, edit second)
+  expect messages.count(message => message is :compare(_)) == 1 + depth
+  expect messages.count(message => message is :ask(_, _)) == 1
+  expect versions_in(messages).map(sent => sent.content) == [image("marina")]
+  expect first.buckets == second.buckets
+}
+
+test "one repair carries changes both ways, at any depth" {
+  depth = each(0, 1, 2, 15)
+  var first = new_mirror(0, depth), second = new_mirror(1, depth)
+  _ = first.publish(harbor, "docks".bytes, at(0))
+  _ = second.publish(airport, "runway".bytes, at(0))
+
+  expect versions_in(repair(edit first, edit second)).size == 2
+  expect first.buckets == second.buckets
+  expect first.look_up(airport) == image("runway") and second.look_up(harbor) == image("docks")
+}
+
+test "a purged withdrawal spreads through a mirror that never had the tile or its marker" {
+  var home = new_mirror(0), away = new_mirror(1), bystander = new_mirror(2)
+  _ = home.publish(harbor, "docks".bytes, at(0))
+  _ = repair(edit home, edit away)
+  _ = home.withdraw(harbor, at(1))
+  _ = home.purge(at(31))
+  _ = away.publish(airport, "runway".bytes, at(40))
+
+  expect versions_in(repair(edit home, edit bystander)).is_empty()
+  _ = repair(edit away, edit bystander)
+  expect away.look_up(harbor) is none and bystander.look_up(harbor) is none
+  expect bystander.look_up(airport) == image("runway")
+}

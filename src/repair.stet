@@ -1,0 +1,70 @@
+part of mirrors
+
+// A repair is a conversation between two mirrors, which take turns:
+//
+//   compare   the root's fingerprint, then the children of each branch that differs, level by level
+//   ask       at a leaf that differs: "this is what I've seen"
+//   offer     a patch with what the asker lacks
+//   finish    a patch the other way, if one is needed
+//
+// Neither side remembers a conversation, so there's nothing to time out or to resume after a crash.
+// If a message is lost, the next repair finds whatever still differs.
+pub type Message =
+  | compare(List<Digest>)
+  | ask(Branch, Seen)
+  | offer(Branch, Patch)
+  | finish(Branch, Patch)
+
+pub data Digest { branch: Branch, fingerprint: Fingerprint }
+
+pub fn Mirror.digest(self, branch: Branch) -> Digest {
+  Digest { branch, fingerprint: @tree.fingerprint(branch) }
+}
+
+pub fn Mirror.begin_repair(self) -> Message { :compare([@digest(digests.root)]) }
+
+// Returns the replies for the message's sender. It only fails if it's given a patch that was meant
+// for another mirror.
+pub fn Mirror.receive(edit self, message: Message) -> List<Message> {
+  match message {
+    :compare(theirs) => @compare(theirs)
+    :ask(leaf, seen) => [:offer(leaf, @patch_for(leaf, seen))]
+    :offer(leaf, patch) => {
+      @apply(leaf, patch)
+      if @buckets[leaf].is_ahead_of(patch) {
+        [:finish(leaf, @patch_for(leaf, patch.seen))]
+      } else {
+        []
+      }
+    }
+    :finish(leaf, patch) => {
+      @apply(leaf, patch)
+      []
+    }
+  }
+}
+
+fn Mirror.compare(self, theirs: [Digest]) -> List<Message> {
+  theirs.filter(digest => digest != @digest(digest.branch)).map(digest => @descend(digest.branch))
+}
+
+fn Mirror.descend(self, branch: Branch) -> Message {
+  if branch.level < @policy.depth {
+    :compare(branch.children().map(child => @digest(child)))
+  } else {
+    :ask(branch, @buckets.get(branch)?.seen else Seen.new())
+  }
+}
+
+fn Mirror.patch_for(self, leaf: Branch, peer: Seen) -> Patch {
+  if @buckets.get(leaf) is some(bucket) {
+    bucket.patch_for(peer)
+  } else {
+    Bucket.new().patch_for(peer)
+  }
+}
+
+fn Mirror.apply(edit self, leaf: Branch, patch: Patch) {
+  @buckets.get_or_insert(leaf, Bucket.new()).apply(patch)
+  @reindex(leaf)
+}
