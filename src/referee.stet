@@ -1,0 +1,122 @@
+// Watches a simulation and stops it when a rule is broken. It remembers every write for good, and
+// judges by the versions that mirrors hold, without looking at their vectors or fingerprints.
+import ./buckets { Version }
+import ./digests { Branch }
+import ./stamps { MirrorId, Stamp }
+import ./tiles { Tile }
+
+pub table Offense | description: Str {
+  came_back       | "holds a version that it knew to be withdrawn, replaced or purged"
+  lost            | "lacks an image that nobody withdrew or replaced"
+  forged          | "holds a version that nobody wrote"
+  stamp_reused    | "used a stamp twice"
+  stale           | "still holds a withdrawn or replaced image"
+  marker_kept     | "still holds a marker"
+}
+
+pub data Violation { mirror: MirrorId, tile: Tile, offense: Offense }
+
+type Fate = standing | replaced | withdrawn(marker: Stamp)
+
+data Write { version: Version, overwrote: List<Stamp>, fate: Fate = :standing }
+
+fn Write.is_live_image(self) -> Bool { @fate is :standing and @version.content is :image(_) }
+
+// What one mirror held when it was last inspected, and what it must never hold again.
+data View { held: Set<Stamp> = Set(), barred: Set<Stamp> = Set() }
+
+// The history of one leaf, with a view for each mirror.
+data Ledger { writes: Map<Stamp, Write> = Map(), views: List<View> }
+
+pub type Referee {
+  mirror_count: Size,
+  ledgers: Map<Branch, Ledger> = Map(),
+  // How often the hard case came up: a mirror dropped a withdrawn image when no marker was left.
+  pub readonly dropped_without_marker: Int = 0,
+}
+
+pub fn Referee.new(mirror_count: Size) -> Referee { Referee { mirror_count } }
+
+pub fn Referee.leaves(self) -> List<Branch> { @ledgers.keys() }
+
+// Records what a publisher asked for. Call it before inspecting the bucket that was written.
+pub fn Referee.record(edit self, mirror: MirrorId, leaf: Branch, stamp: Stamp, version: Version) {
+  edit ledger = @ledgers.get_or_insert_by(leaf, () => Ledger.new(@mirror_count))
+  if ledger.writes.has(stamp) {
+    fail Violation { mirror, tile: version.tile, offense: :stamp_reused }
+  }
+
+  overwrote = ledger.views[mirror].held.keys()
+    .filter(held => ledger.writes[held].version.tile == version.tile)
+  for earlier in overwrote {
+    ledger.writes[earlier].fate = match version.content {
+      :image(_) => :replaced
+      :marker => :withdrawn(stamp)
+    }
+  }
+
+  ledger.writes[stamp] = Write { version, overwrote }
+}
+
+// Call this whenever a bucket may have changed.
+pub fn Referee.inspect(edit self, mirror: MirrorId, leaf: Branch, versions: Map<Stamp, Version>) {
+  edit ledger = @ledgers.get_or_insert_by(leaf, () => Ledger.new(@mirror_count))
+  for stamp, version in versions {
+    if ledger.views[mirror].held.has(stamp) { continue }
+    if ledger.writes.get(stamp)?.version != version {
+      fail Violation { mirror, tile: version.tile, offense: :forged }
+    }
+
+    ledger.views[mirror].held.add(stamp)
+    ledger.bar_ancestors(mirror, stamp)
+  }
+
+  for stamp in ledger.views[mirror].held.keys() {
+    if not versions.has(stamp) {
+      ledger.release(mirror, stamp)
+      if ledger.has_outlived_marker(stamp) { @dropped_without_marker += 1 }
+    } else if ledger.views[mirror].barred.has(stamp) {
+      fail Violation { mirror, tile: versions[stamp].tile, offense: :came_back }
+    }
+  }
+}
+
+// Checks a bucket at the very end, when it must hold the images that are still live and no more.
+pub fn Referee.audit(edit self, mirror: MirrorId, leaf: Branch, versions: Map<Stamp, Version>) {
+  @inspect(mirror, leaf, versions)
+  for stamp, write in @ledgers[leaf].writes {
+    expected: Version? = if write.is_live_image() { write.version } else { none }
+    if versions.get(stamp) == expected { continue }
+
+    offense: Offense = match (expected, write.version.content) {
+      (some(_), _) => :lost
+      (none, :image(_)) => :stale
+      (none, :marker) => :marker_kept
+    }
+
+    fail Violation { mirror, tile: write.version.tile, offense }
+  }
+}
+
+fn Ledger.new(mirror_count: Size) -> Ledger { Ledger { views: List.filled(mirror_count, View {}) } }
+
+// A mirror that holds a version has heard that all it overwrote, directly or not, is gone.
+fn Ledger.bar_ancestors(edit self, mirror: MirrorId, stamp: Stamp) {
+  var pending = copy @writes[stamp].overwrote
+  while pending.pop() is some(ancestor) {
+    if @views[mirror].barred.add(ancestor) { pending.extend(@writes[ancestor].overwrote) }
+  }
+}
+
+fn Ledger.release(edit self, mirror: MirrorId, stamp: Stamp) {
+  if @writes[stamp].is_live_image() {
+    fail Violation { mirror, tile: @writes[stamp].version.tile, offense: :lost }
+  }
+
+  @views[mirror].held.swap_remove(stamp)
+  @views[mirror].barred.add(stamp)
+}
+
+fn Ledger.has_outlived_marker(self, stamp: Stamp) -> Bool {
+  @writes[stamp].fate is :withdrawn(marker) and not @views.any(view => view.held.has(marker))
+}

@@ -1,0 +1,73 @@
+// These tests play the part of mirrors, mostly faulty ones.
+import ./digests { root }
+import ./helpers { harbor, image, version }
+
+// Mirror 0 publishes a tile, replaces it and then withdraws it.
+table Edit   | serial: Int | version: Version {
+  first      | 1           | version(harbor, image("docks"))
+  second     | 2           | version(harbor, image("marina"))
+  withdrawal | 3           | version(harbor, :marker)
+}
+
+fn Edit.stamp(self) -> Stamp { Stamp { author: 0, serial: @serial } }
+
+fn holding(edits: [Edit]) -> Map<Stamp, Version> {
+  Map.of(edits, made => (made.stamp(), made.version))
+}
+
+fn referee_after(edits: [Edit]) -> Referee {
+  var referee = Referee.new(2)
+  for made in edits {
+    referee.record(0, root, made.stamp(), made.version)
+    referee.inspect(0, root, holding([made]))
+  }
+
+  referee
+}
+
+test "an old copy is allowed until its mirror hears otherwise" {
+  var referee = referee_after(Edit.all)
+  referee.inspect(1, root, holding([:first]))
+  referee.inspect(1, root, holding([:second]))
+  referee.inspect(0, root, holding([]))
+  expect referee.dropped_without_marker == 0
+
+  referee.inspect(1, root, holding([]))
+  expect referee.dropped_without_marker == 1
+  referee.audit(each(0, 1), root, holding([]))
+}
+
+test "nothing may come back after the marker is purged, even if that mirror never held it" {
+  var referee = referee_after(Edit.all)
+  referee.inspect(1, root, holding([:withdrawal]))
+  for mirror in 0..2 { referee.inspect(mirror, root, holding([])) }
+
+  returned = holding([each(Edit.all)])
+  expect referee.inspect(each(0, 1), root, returned) fails Violation { offense: :came_back, .. }
+}
+
+test "an image may not stay beside the marker that withdrew it" {
+  var referee = referee_after(Edit.all)
+  referee.inspect(1, root, holding([:second]))
+  both = holding([:second, :withdrawal])
+  expect referee.inspect(1, root, both) fails Violation { offense: :came_back, .. }
+}
+
+test "a live image may not be dropped, altered or left unspread" {
+  var referee = referee_after([:first])
+  altered = Map.of_pairs([(Edit.first.stamp(), Edit.second.version)])
+  expect referee.inspect(0, root, holding([])) fails Violation { offense: :lost, .. }
+  expect referee.inspect(1, root, altered) fails Violation { offense: :forged, .. }
+  expect referee.audit(1, root, holding([])) fails Violation { offense: :lost, .. }
+}
+
+test "a stamp may not be used twice" {
+  expect referee_after([:first, :first]) fails Violation { offense: :stamp_reused, .. }
+}
+
+test "no marker or old copy may be left at the end" {
+  var referee = referee_after(Edit.all)
+  marker = holding([:withdrawal])
+  expect referee.audit(0, root, marker) fails Violation { offense: :marker_kept, .. }
+  expect referee.audit(1, root, holding([:first])) fails Violation { offense: :stale, .. }
+}
