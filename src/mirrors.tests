@@ -117,3 +117,9 @@ test "a purged withdrawal spreads through a mirror that never had the tile or it
   expect away.look_up(harbor) is none and bystander.look_up(harbor) is none
   expect bystander.look_up(airport) == image("runway")
 }
+
+test "a mirror meets each of its four peers in any four rounds running" (first_round: u32) {
+  id = each(0..5)
+  partners = List.filled_by(4, round => partner(id, 5, Int(first_round) + round))
+  expect (partners + [id]).sorted() == [0, 1, 2, 3, 4]
+}

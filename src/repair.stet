@@ -68,3 +68,12 @@ fn Mirror.apply(edit self, leaf: Branch, patch: Patch) {
   @buckets.get_or_insert(leaf, Bucket.new()).apply(patch)
   @reindex(leaf)
 }
+
+// Each round, a mirror begins a repair with the next of its peers. Taking them in turn, and not at
+// random, bounds how long any two mirrors go without talking.
+pub fn partner(id: MirrorId, mirror_count: Size, round: Size) -> MirrorId {
+  require id < mirror_count, mirror_count >= 2
+  claim result < mirror_count and result != id
+
+  (id + 1 + round % (mirror_count - 1)) % mirror_count
+}

@@ -1,0 +1,142 @@
+// Runs mirrors on the simulated network, in simulated time, while the referee watches. Any method
+// that changes a mirror fails with a Violation if that breaks a rule.
+import random
+import ./buckets { Content, Image, Version }
+import ./digests { Branch }
+import ./mirrors { Message, Mirror, Policy, Saved }
+import ./network { Faults, Network, Packet, Span }
+import ./referee { Referee }
+import ./stamps { MirrorId, Stamp }
+import ./tiles { Tile }
+
+// Each mirror purges and begins a repair once in this time.
+const round_length = 1s
+
+// `skew` is the most that two mirrors' clocks differ by.
+pub data Setup { seed: Int, policy: Policy, faults: Faults, skew: Span }
+
+pub type Names = List<Text> where it.size >= 2
+
+type State = running(Mirror) | crashed(Saved)
+
+data Node { state: State, clock_at_start: Moment }
+
+pub table Refusal     | description: Str {
+  down                | "the mirror is down"
+  already_running     | "the mirror is already running"
+  nothing_to_withdraw | "the mirror has no image of that tile"
+}
+
+pub type Cluster {
+  pub readonly names: Names,
+  pub readonly now: Duration = 0s,
+  pub readonly network: Network,
+  pub readonly referee: Referee,
+  setup: Setup,
+  nodes: List<Node>,
+  turns_taken: Size = 0,
+}
+
+pub fn Cluster.new(names: Names, setup: Setup) -> Cluster {
+  var rng = random.new(setup.seed)
+  nodes = List.filled_by(names.size, id => Node {
+    state: :running(Mirror.start(id, setup.policy, Map())),
+    clock_at_start: Moment.epoch() + network.random_span(edit rng, setup.skew),
+  })
+
+  Cluster {
+    names,
+    network: Network.new(setup.faults, rng),
+    referee: Referee.new(names.size),
+    setup,
+    nodes,
+  }
+}
+
+// Returns none while the mirror is down.
+pub fn Cluster.mirror(self, id: MirrorId) -> edit Mirror? {
+  if edit @nodes[id].state is :running(mirror) { mirror } else { none }
+}
+
+fn Cluster.clock(self, id: MirrorId) -> Moment { @nodes[id].clock_at_start + @now }
+
+pub fn Cluster.publish(edit self, id: MirrorId, tile: Tile, image: Image) {
+  now = @clock(id)
+  edit mirror = @mirror(id) else fail Refusal.down
+  stamp = mirror.publish(tile, image, now)
+  @record(id, stamp, Version { tile, content: :image(image), written_at: now })
+}
+
+pub fn Cluster.withdraw(edit self, id: MirrorId, tile: Tile) {
+  now = @clock(id)
+  edit mirror = @mirror(id) else fail Refusal.down
+  stamp = mirror.withdraw(tile, now) else fail Refusal.nothing_to_withdraw
+  @record(id, stamp, Version { tile, content: :marker, written_at: now })
+}
+
+fn Cluster.record(edit self, id: MirrorId, stamp: Stamp, version: Version) {
+  leaf = digests.leaf_of(version.tile, @setup.policy.depth)
+  @referee.record(id, leaf, stamp, version)
+  @inspect(id, leaf)
+}
+
+fn Cluster.inspect(edit self, id: MirrorId, leaf: Branch) {
+  :running(mirror) = @nodes[id].state else panic("only a running mirror changes")
+  @referee.inspect(id, leaf, mirror.buckets[leaf].versions)
+}
+
+pub fn Cluster.crash(edit self, id: MirrorId) {
+  mirror = @mirror(id) else fail Refusal.down
+  @nodes[id].state = :crashed(mirror.buckets)
+}
+
+pub fn Cluster.restart(edit self, id: MirrorId) {
+  :crashed(saved) = @nodes[id].state else fail Refusal.already_running
+  @nodes[id].state = :running(Mirror.start(id, @setup.policy, saved))
+}
+
+// Cuts these mirrors off from the rest, in place of any earlier split.
+pub fn Cluster.split(edit self, ids: [MirrorId]) { @network.cut_off = Set.of(ids) }
+
+pub fn Cluster.heal(edit self) { @network.cut_off.clear() }
+
+pub fn Cluster.run_for(edit self, span: Duration) {
+  end = @now + span
+  loop {
+    // The mirrors' turns are spread evenly over each round.
+    next_turn = round_length * (@turns_taken + 1) / @nodes.size
+    if @network.land(min(next_turn, end)) is some(flight) {
+      @now = flight.arrival
+      @deliver(flight.packet)
+    } else if next_turn <= end {
+      @now = next_turn
+      @take_turn(@turns_taken % @nodes.size, @turns_taken / @nodes.size)
+      @turns_taken += 1
+    } else {
+      @now = end
+      return
+    }
+  }
+}
+
+fn Cluster.take_turn(edit self, id: MirrorId, round: Size) {
+  now = @clock(id)
+  edit mirror = @mirror(id) else return
+  purged = mirror.purge(now)
+  message = mirror.begin_repair()
+  for leaf in purged { @inspect(id, leaf) }
+  @send(Packet { from: id, to: mirrors.partner(id, @nodes.size, round), message })
+}
+
+fn Cluster.deliver(edit self, packet: Packet) {
+  if not @network.connects(packet.from, packet.to) { return }
+  edit mirror = @mirror(packet.to) else return
+  replies = mirror.receive(packet.message) catch _ {
+    panic("patches go to the mirror that asked for them, and it forgets nothing")
+  }
+
+  if packet.message is :offer(leaf, _) | :finish(leaf, _) { @inspect(packet.to, leaf) }
+  for message in take replies { @send(Packet { from: packet.to, to: packet.from, message }) }
+}
+
+fn Cluster.send(edit self, take packet: Packet) { _ = @network.send(@now, packet) }

@@ -1,0 +1,64 @@
+import ./helpers { airport, harbor, image }
+
+const stormy = Faults { loss: 20, repeat: 10, delay: 300ms, late: 2, late_by: 1m }
+
+fn trio(faults: Faults = Faults {}, seed: Int = 1) -> Cluster {
+  policy = Policy { depth: 2, marker_life: 30s }
+  Cluster.new(["a", "b", "c"], Setup { seed, policy, faults, skew: 5s })
+}
+
+fn Cluster.shows(self, id: MirrorId, tile: Tile) -> Content? {
+  (@mirror(id) else panic("it's running")).look_up(tile)
+}
+
+test "a tile reaches every mirror through a faulty network" {
+  var cluster = trio(stormy)
+  cluster.publish(0, harbor, "docks".bytes)
+  cluster.run_for(1m)
+  expect cluster.now == 1m
+  expect cluster.shows(each(0..3), harbor) == image("docks")
+}
+
+test "a marker is purged while a mirror is down, and that mirror's old copy still goes" {
+  var cluster = trio()
+  cluster.publish(0, harbor, "docks".bytes)
+  cluster.run_for(5s)
+  cluster.publish(2, airport, "runway".bytes)
+  cluster.crash(2)
+  cluster.withdraw(1, harbor)
+  cluster.run_for(5s)
+  expect cluster.shows(0, harbor) == :marker
+  cluster.run_for(30s)
+  expect cluster.shows(0, harbor) is none and cluster.shows(1, harbor) is none
+
+  cluster.restart(2)
+  expect cluster.shows(2, harbor) == image("docks")
+  cluster.run_for(5s)
+  for id in 0..3 {
+    expect cluster.shows(id, harbor) is none and cluster.shows(id, airport) == image("runway")
+  }
+
+  expect cluster.referee.dropped_without_marker == 1
+}
+
+test "nothing crosses a split until it heals" {
+  var cluster = trio()
+  cluster.split([0, 1])
+  cluster.publish(0, harbor, "docks".bytes)
+  cluster.run_for(5s)
+  expect cluster.shows(1, harbor) == image("docks") and cluster.shows(2, harbor) is none
+
+  cluster.heal()
+  cluster.run_for(5s)
+  expect cluster.shows(2, harbor) == image("docks")
+}
+
+test "a request that can't be carried out is refused" {
+  var cluster = trio()
+  cluster.crash(0)
+  expect cluster.publish(0, harbor, "docks".bytes) fails Refusal.down
+  expect cluster.withdraw(0, harbor) fails Refusal.down
+  expect cluster.crash(0) fails Refusal.down
+  expect cluster.restart(1) fails Refusal.already_running
+  expect cluster.withdraw(1, harbor) fails Refusal.nothing_to_withdraw
+}
