@@ -2,7 +2,7 @@
 // that changes a mirror fails with a Violation if that breaks a rule.
 import random
 import ./buckets { Content, Image, Version }
-import ./digests { Branch }
+import ./digests { Branch, Fingerprint }
 import ./mirrors { Message, Mirror, Policy, Saved }
 import ./network { Faults, Network, Packet, Span }
 import ./referee { Referee }
@@ -140,3 +140,66 @@ fn Cluster.deliver(edit self, packet: Packet) {
 }
 
 fn Cluster.send(edit self, take packet: Packet) { _ = @network.send(@now, packet) }
+
+// The mirrors still differed, or held markers, long after the last thing that could explain it.
+pub type NeverSettled {}
+
+// Pauses the network's faults until the running mirrors on each side of any split agree. Messages
+// that were delayed earlier may still be on their way. Returns how long it took.
+pub fn Cluster.settle(edit self) -> Duration { @run_calmly_until(cluster => cluster.agrees()) }
+
+// Ends a run. Brings every mirror back, lets the network settle and all markers expire, and has the
+// referee check what's left. Returns how long the mirrors took to first agree.
+pub fn Cluster.finish(edit self) -> Duration {
+  @heal()
+  for id in 0..@nodes.size {
+    if @mirror(id) is none { @restart(id) }
+  }
+
+  time_to_agree = @settle()
+  _ = @run_calmly_until(cluster => cluster.is_at_rest())
+
+  nothing = Map<Stamp, Version>()
+  for leaf in @referee.leaves() {
+    for id, node in @nodes {
+      :running(mirror) = node.state else panic("every mirror was restarted")
+      @referee.audit(id, leaf, mirror.buckets.get(leaf)?.versions else nothing)
+    }
+  }
+
+  time_to_agree
+}
+
+fn Cluster.run_calmly_until(edit self, is_done: fn(Cluster) -> Bool) -> Duration {
+  // Once the last delayed message has landed and the last marker has expired, each mirror meets all
+  // of the others in fewer rounds than there are mirrors.
+  start = @now
+  quiet_from = max(start + @setup.policy.marker_life + @setup.skew, @network.last_delayed_arrival)
+  deadline = quiet_from + round_length * (@nodes.size + 2)
+
+  @network.is_calm = true
+  while not is_done(self) {
+    if @now > deadline { fail NeverSettled {} }
+    @run_for(round_length)
+  }
+
+  @network.is_calm = false
+  @now - start
+}
+
+fn Cluster.agrees(self) -> Bool {
+  var roots = Map<Bool, Fingerprint>()  // There's one for each side of the split.
+  for id in 0..@nodes.size {
+    mirror = @mirror(id) else continue
+    root = mirror.digest(digests.root).fingerprint
+    if roots.get_or_insert(@network.cut_off.has(id), root) != root { return false }
+  }
+
+  true
+}
+
+fn Cluster.is_at_rest(self) -> Bool {
+  @now >= @network.last_delayed_arrival
+    and @agrees()
+    and not @nodes.any(node => node.state is :running(mirror) and mirror.has_markers())
+}

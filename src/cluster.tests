@@ -62,3 +62,45 @@ test "a request that can't be carried out is refused" {
   expect cluster.restart(1) fails Refusal.already_running
   expect cluster.withdraw(1, harbor) fails Refusal.nothing_to_withdraw
 }
+
+test "settling brings each side of a split to agree, even if the network was losing everything" {
+  var cluster = trio(Faults { loss: 100 })
+  cluster.split([2])
+  cluster.publish(0, harbor, "docks".bytes)
+  cluster.run_for(10s)
+  expect cluster.shows(1, harbor) is none
+
+  expect cluster.settle() <= 3s
+  expect cluster.shows(1, harbor) == image("docks") and cluster.shows(2, harbor) is none
+  expect cluster.settle() == 0s
+  expect not cluster.network.is_calm
+}
+
+test "all three write one tile at once, and end up showing the same image" (seed: u32) {
+  var cluster = trio(stormy, Int(seed))
+  for id in 0..3 { cluster.publish(id, harbor, "by {id}".bytes) }
+  cluster.withdraw(0, harbor)
+  cluster.run_for(1s)
+  _ = cluster.finish()
+
+  shown = cluster.shows(0, harbor)
+  expect shown == image("by 1") or shown == image("by 2")
+  expect cluster.shows(1, harbor) == shown and cluster.shows(2, harbor) == shown
+}
+
+test "finishing brings everyone back and outlasts the markers" {
+  var cluster = trio(stormy)
+  cluster.publish(0, harbor, "docks".bytes)
+  _ = cluster.settle()
+  cluster.split([1])
+  cluster.withdraw(0, harbor)
+  cluster.crash(0)
+
+  _ = cluster.finish()
+  expect cluster.shows(each(0..3), harbor) is none
+}
+
+test "a wait that can never end is reported" {
+  var cluster = trio()
+  expect cluster.run_calmly_until(_ => false) fails NeverSettled {}
+}
