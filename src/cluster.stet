@@ -5,7 +5,7 @@ import ./buckets { Content, Image, Version }
 import ./digests { Branch, Fingerprint }
 import ./mirrors { Message, Mirror, Policy, Saved }
 import ./network { Faults, Network, Packet, Span }
-import ./referee { Referee }
+import ./referee { Referee, Violation }
 import ./stamps { MirrorId, Stamp }
 import ./tiles { Tile }
 
@@ -152,8 +152,10 @@ pub fn Cluster.settle(edit self) -> Duration { @run_calmly_until(cluster => clus
 // referee check what's left. Returns how long the mirrors took to first agree.
 pub fn Cluster.finish(edit self) -> Duration {
   @heal()
+
+  // It only refuses if the mirror is running.
   for id in 0..@nodes.size {
-    if @mirror(id) is none { @restart(id) }
+    @restart(id) catch _ {}
   }
 
   time_to_agree = @settle()
@@ -202,4 +204,14 @@ fn Cluster.is_at_rest(self) -> Bool {
   @now >= @network.last_delayed_arrival
     and @agrees()
     and not @nodes.any(node => node.state is :running(mirror) and mirror.has_markers())
+}
+
+// Prints a line that begins with the simulated time.
+pub fn Cluster.announce(self, text: Str) {
+  Console.print("{@now.float_seconds().to_fixed(3).pad_start(9)}s  {text}")
+}
+
+pub fn Cluster.explain(self, violation: Violation) -> Text {
+  Violation { mirror, tile, offense } = violation
+  "a rule was broken at {@now}, for tile {tile}: {@names[mirror]} {offense.description}"
 }
