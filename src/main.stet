@@ -9,6 +9,7 @@ import ./network { Faults, Percent, Span }
 import ./player { StepFailed }
 import ./referee { Violation }
 import ./scripts { BadLine }
+import ./storms { Storm }
 
 // Simulates map mirrors that repair their differences over an unreliable network.
 data Options {
@@ -26,6 +27,7 @@ data Options {
 
 type Command =
   | play(script: cli.FileOrDash)  // follow a script, or - for standard input
+  | storm(Storm)                  // write tiles, crash mirrors and split the network at random
 
 Options is cli.Cli { command as "COMMAND" }
 
@@ -40,6 +42,8 @@ fn Options.setup(self) -> Setup {
 
 type Failure = bad_input(Text) | run_failed(Text)
 
+const never_settled = "the mirrors never settled"
+
 fn play(file: cli.FileOrDash, setup: Setup) {
   bytes = io.reader_or_stdin(file.path()).read_all() catch e { fail Failure.bad_input("{e}") }
   source = bytes.utf8() else fail Failure.bad_input("the script isn't UTF-8")
@@ -52,14 +56,27 @@ fn play(file: cli.FileOrDash, setup: Setup) {
     fail Failure.run_failed(match e {
       StepFailed(step) => "line {step.line_number}: {step.reason}"
       Violation(violation) => simulation.explain(violation)
-      NeverSettled(_) => "the mirrors never settled"
+      NeverSettled(_) => never_settled
     })
   }
+}
+
+fn storm(plan: Storm, setup: Setup) {
+  var simulation = Cluster.new(plan.names(), setup)
+  report = plan.run(edit simulation, setup.seed) catch e {
+    fail Failure.run_failed(match e {
+      Violation(violation) => simulation.explain(violation)
+      NeverSettled(_) => never_settled
+    })
+  }
+
+  Console.print("{report}All rules held.")
 }
 
 fn run(options: Options) {
   match options.command {
     :play(file) => play(file, options.setup())
+    :storm(plan) => storm(plan, options.setup())
   }
 }
 

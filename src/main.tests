@@ -51,3 +51,19 @@ test "bad input is refused with 2" with scenarios {
     expect_error("play - --delay=-1s", "", 2, not_a_time)
   })
 }
+
+test "a storm is repeated exactly by its seed" with scenarios {
+  with_tool(() => {
+    command = "storm --tiles 20 --writes 100 --length 1m --seed"
+    first = run_command("{command} 7")
+    expect first.exit_code == 0 and first.stdout.ends_with("\nAll rules held.\n")
+    expect run_command("{command} 7") == first
+    expect run_command("{command} 8").stdout != first.stdout
+    expect_error(
+      "storm --mirrors 1",
+      "",
+      2,
+      "--mirrors must be at least 2, and not too large (see --help)",
+    )
+  })
+}

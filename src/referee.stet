@@ -39,6 +39,18 @@ pub fn Referee.new(mirror_count: Size) -> Referee { Referee { mirror_count } }
 
 pub fn Referee.leaves(self) -> List<Branch> { @ledgers.keys() }
 
+// Counts the tiles that have an image which nobody has withdrawn or replaced.
+pub fn Referee.live_tile_count(self) -> Int {
+  var live = Set<Tile>()
+  for _, ledger in @ledgers {
+    for _, write in ledger.writes {
+      if write.is_live_image() { live.add(write.version.tile) }
+    }
+  }
+
+  live.size
+}
+
 // Records what a publisher asked for. Call it before inspecting the bucket that was written.
 pub fn Referee.record(edit self, mirror: MirrorId, leaf: Branch, stamp: Stamp, version: Version) {
   edit ledger = @ledgers.get_or_insert_by(leaf, () => Ledger.new(@mirror_count))

@@ -1,0 +1,67 @@
+// In these tests the referee does most of the checking, and fails the run if a rule is broken.
+import ./cluster { Setup }
+import ./mirrors { Policy }
+import ./network { Faults }
+
+const rough = Faults { loss: 20, repeat: 20, delay: 500ms, late: 5, late_by: 30s }
+
+const small = Storm {
+  mirrors: 4,
+  tiles: 12,
+  writes: 80,
+  crashes: 4,
+  splits: 2,
+  outage: 20s,
+  length: 40s,
+}
+
+fn after(storm: Storm, setup: Setup) -> Cluster {
+  var cluster = Cluster.new(storm.names(), setup)
+  _ = storm.run(edit cluster, setup.seed)
+  cluster
+}
+
+fn setup_with(seed: Int, faults: Faults = rough, marker_life: Duration = 3s) -> Setup {
+  Setup { seed, policy: Policy { depth: 1, marker_life }, faults, skew: 5s }
+}
+
+type Few = Int where 0 <= it <= 3
+
+test "the rules hold in any storm, and every mirror ends up showing the same map" (
+  seed: u32,
+  extra_mirrors: Few,
+  depth: Few,
+  marker_life: Few,
+) {
+  set_time_limit(120s)
+  storm = Storm { ..small, mirrors: 2 + extra_mirrors }
+  policy = Policy { depth, marker_life: marker_life * 4s }
+  cluster = after(storm, Setup { ..setup_with(Int(seed)), policy })
+
+  pool = List.filled_by(storm.tiles, number => tiles.numbered(number) else panic("on the map"))
+  maps = List.filled_by(storm.mirrors, id => {
+    mirror = cluster.mirror(id) else panic("all have returned")
+    pool.map(tile => mirror.look_up(tile))
+  })
+
+  expect maps.all(map => map == maps[0])
+  expect maps[0].count(shown => shown is not none) == cluster.referee.live_tile_count()
+}
+
+test "storms do reach the hard case, where an old copy returns after its marker is gone" {
+  expect List
+      .filled_by(20, seed => after(small, setup_with(seed)))
+      .count(cluster => cluster.referee.dropped_without_marker > 0)
+    >= 10
+}
+
+test "the rules hold when a fault strikes every message" {
+  faults = each(Faults { loss: 100 }, Faults { repeat: 100 }, Faults { late: 100, late_by: 1m })
+  _ = after(small, setup_with(each(0..5), faults))
+}
+
+test "the rules hold when everything happens at one instant, or nothing happens at all" {
+  storm =
+    each(Storm { ..small, length: 0s }, Storm { ..small, writes: 0 }, Storm { ..small, tiles: 1 })
+  _ = after(storm, setup_with(each(0..5), marker_life: 0s))
+}
