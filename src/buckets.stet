@@ -96,6 +96,8 @@ pub fn Patch.holds(self, stamp: Stamp) -> Bool { @kept.has(stamp) or @news.has(s
 
 pub fn Patch.has_retired(self, stamp: Stamp) -> Bool { @seen.has(stamp) and not @holds(stamp) }
 
+pub fn Patch.image_count(self) -> Int { @news.count((_, version) => version.content is :image(_)) }
+
 pub fn Bucket.patch_for(self, peer: Seen) -> Patch {
   claim identical(result.seen, @seen)
   claim every stamp: Stamp {

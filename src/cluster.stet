@@ -13,7 +13,7 @@ import ./tiles { Tile }
 const round_length = 1s
 
 // `skew` is the most that two mirrors' clocks differ by.
-pub data Setup { seed: Int, policy: Policy, faults: Faults, skew: Span }
+pub data Setup { seed: Int, policy: Policy, faults: Faults, skew: Span, is_traced: Bool = false }
 
 pub type Names = List<Text> where it.size >= 2
 
@@ -124,13 +124,22 @@ fn Cluster.take_turn(edit self, id: MirrorId, round: Size) {
   edit mirror = @mirror(id) else return
   purged = mirror.purge(now)
   message = mirror.begin_repair()
-  for leaf in purged { @inspect(id, leaf) }
+  for leaf in purged {
+    if @setup.is_traced { @announce("  {@names[id]} purges markers in {leaf}") }
+    @inspect(id, leaf)
+  }
+
   @send(Packet { from: id, to: mirrors.partner(id, @nodes.size, round), message })
 }
 
 fn Cluster.deliver(edit self, packet: Packet) {
-  if not @network.connects(packet.from, packet.to) { return }
-  edit mirror = @mirror(packet.to) else return
+  if not @network.connects(packet.from, packet.to) or @mirror(packet.to) is none {
+    @trace_packet("-x", packet)
+    return
+  }
+
+  @trace_packet("->", packet)
+  edit mirror = @mirror(packet.to) else panic("it's running")
   replies = mirror.receive(packet.message) catch _ {
     panic("patches go to the mirror that asked for them, and it forgets nothing")
   }
@@ -139,7 +148,15 @@ fn Cluster.deliver(edit self, packet: Packet) {
   for message in take replies { @send(Packet { from: packet.to, to: packet.from, message }) }
 }
 
-fn Cluster.send(edit self, take packet: Packet) { _ = @network.send(@now, packet) }
+fn Cluster.send(edit self, packet: Packet) {
+  if not @network.send(@now, packet) { @trace_packet("-x", packet) }
+}
+
+fn Cluster.trace_packet(self, arrow: Str, packet: Packet) {
+  if @setup.is_traced {
+    @announce("  {@names[packet.from]} {arrow} {@names[packet.to]}  {packet.message}")
+  }
+}
 
 // The mirrors still differed, or held markers, long after the last thing that could explain it.
 pub type NeverSettled {}

@@ -22,6 +22,7 @@ data Options {
   skew: Span = 5s,          // the most that two mirrors' clocks differ by
   marker_life: Span = 30s,  // how long a deletion marker is kept
   depth: Depth = 3,         // levels of the digest tree, which has 16^depth leaves
+  trace: Bool,              // print each message that arrives (->) or doesn't (-x)
   command: Command,
 }
 
@@ -37,6 +38,7 @@ fn Options.setup(self) -> Setup {
     policy: Policy { depth: @depth, marker_life: @marker_life },
     faults: Faults { loss: @loss, repeat: @repeat, delay: @delay, late: @late, late_by: @late_by },
     skew: @skew,
+    is_traced: @trace,
   }
 }
 

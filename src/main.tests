@@ -67,3 +67,37 @@ test "a storm is repeated exactly by its seed" with scenarios {
     )
   })
 }
+
+test "a trace shows each message and each purge" with scenarios {
+  with_tool(() => {
+    options = "--trace --depth 1 --marker-life 0s --skew 0s --loss 0 --repeat 0 --late 0 --delay 0s"
+    script = """
+      mirrors a b
+      publish a 3/4/2 harbor
+      settle
+      crash b
+      withdraw a 3/4/2
+      wait 1s
+      """
+
+    expected = """
+          0.000s  publish a 3/4/2 harbor
+          0.000s  settle
+          0.510s    a -> b  compare root
+          0.520s    b -> a  compare #0 to #f
+          0.530s    a -> b  ask #6
+          0.540s    b -> a  offer #6: new [], 0 kept
+          0.550s    a -> b  finish #6: new [image 3/4/2], 0 kept
+          1.000s  crash b
+          1.000s  withdraw a 3/4/2
+          1.000s  wait 1s
+          1.010s    b -> a  compare root
+          1.020s    a -x b  compare #0 to #f
+          1.500s    a purges markers in #6
+          1.510s    a -x b  compare root
+          2.000s  the end: every mirror returns, the network settles and all markers expire
+      """
+
+    expect run_command("play - {options}", input: script).stdout.starts_with(expected)
+  })
+}

@@ -27,7 +27,24 @@ pub data Flight { arrival: Duration, order: Int, packet: Packet }
 
 fn lands_first(a: Flight, b: Flight) -> Bool { (a.arrival, a.order) < (b.arrival, b.order) }
 
-pub data Traffic { sent: Int = 0, lost: Int = 0, repeated: Int = 0, late: Int = 0 }
+pub data Traffic {
+  sent: Int = 0,
+  lost: Int = 0,
+  repeated: Int = 0,
+  late: Int = 0,
+  // What the sent messages held.
+  fingerprints: Int = 0,
+  images: Int = 0,
+}
+
+fn Traffic.count(edit self, message: Message) {
+  @sent += 1
+  match message {
+    :compare(digests) => @fingerprints += digests.size
+    :ask(_, _) => {}
+    :offer(_, patch) | :finish(_, patch) => @images += patch.image_count()
+  }
+}
 
 pub type Network {
   pub readonly faults: Faults,
@@ -48,7 +65,7 @@ pub fn Network.connects(self, a: MirrorId, b: MirrorId) -> Bool {
 
 // Returns false if the message was lost.
 pub fn Network.send(edit self, now: Duration, take packet: Packet) -> Bool {
-  @traffic.sent += 1
+  @traffic.count(packet.message)
   if not @connects(packet.from, packet.to) or @happens(@faults.loss) {
     @traffic.lost += 1
     return false

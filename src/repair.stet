@@ -17,6 +17,28 @@ pub type Message =
 
 pub data Digest { branch: Branch, fingerprint: Fingerprint }
 
+pub Message is Shown {
+  fn text(self) -> Text {
+    match self {
+      :compare([only]) => "compare {only.branch}"
+      :compare([first, .., last]) => "compare {first.branch} to {last.branch}"
+      :compare([]) => "compare nothing"
+      :ask(leaf, _) => "ask {leaf}"
+      :offer(leaf, patch) => "offer {leaf}: {summarize(patch)}"
+      :finish(leaf, patch) => "finish {leaf}: {summarize(patch)}"
+    }
+  }
+}
+
+fn summarize(patch: Patch) -> Text {
+  news = patch.news.map((_, version) => match version.content {
+    :image(_) => "image {version.tile}"
+    :marker => "marker {version.tile}"
+  })
+
+  "new [{news.join(", ")}], {patch.kept.size} kept"
+}
+
 pub fn Mirror.digest(self, branch: Branch) -> Digest {
   Digest { branch, fingerprint: @tree.fingerprint(branch) }
 }

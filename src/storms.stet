@@ -112,9 +112,11 @@ fn report(cluster: Cluster, tally: Tally, time_to_agree: Duration) -> Text {
     ("writes refused (mirror down, or nothing to withdraw)", tally.refused_writes),
     ("crashes", tally.crashes),
     ("messages sent", traffic.sent),
-    ("  lost", traffic.lost),
+    ("  lost, or stopped by a split", traffic.lost),
     ("  repeated", traffic.repeated),
     ("  very late", traffic.late),
+    ("fingerprints sent", traffic.fingerprints),
+    ("images sent", traffic.images),
     ("old copies dropped after their marker was gone", cluster.referee.dropped_without_marker),
     ("seconds to agree once the storm was over", time_to_agree.seconds()),
     ("tiles on every mirror at the end", cluster.referee.live_tile_count()),

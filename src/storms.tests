@@ -65,3 +65,10 @@ test "the rules hold when everything happens at one instant, or nothing happens 
     each(Storm { ..small, length: 0s }, Storm { ..small, writes: 0 }, Storm { ..small, tiles: 1 })
   _ = after(storm, setup_with(each(0..5), marker_life: 0s))
 }
+
+test "on a perfect network, each image is sent once to each other mirror" {
+  // There are so many tiles that none is written twice.
+  storm = Storm { ..small, tiles: 1 << 40, withdrawals: 0, crashes: 0, splits: 0 }
+  cluster = after(storm, setup_with(each(0..5), Faults {}))
+  expect cluster.network.traffic.images == storm.writes * (storm.mirrors - 1)
+}
