@@ -77,6 +77,15 @@ pub fn Bucket.oldest_marker(self) -> Moment? {
 // Returns what a reader of the tile gets. Among rival versions, an image beats a marker, and then
 // the later write wins, so buckets that hold the same versions give the same answer.
 pub fn Bucket.look_up(self, tile: Tile) -> Content? {
+  // A reader never gets a version that isn't held, and a marker never hides an image that is.
+  claim if result is some(content) {
+    any _, held in @versions { held.tile == tile and held.content == content }
+  }
+
+  claim every _, held in @versions {
+    if held.tile == tile and held.content is :image(_) { result is some(:image(_)) }
+  }
+
   rivals = @versions.filter((_, held) => held.tile == tile).into_list()
   winner = try rivals.max_by(((stamp, held)) => (held.content is :image(_), held.written_at, stamp))
   winner.1.content

@@ -62,6 +62,13 @@ pub fn Mirror.publish(edit self, tile: Tile, image: Image, now: Moment) -> Stamp
 // Withdraws every image of the tile that this mirror has heard of, and returns the marker's stamp.
 // Returns none if there's no image here, since a marker would then withdraw nothing.
 pub fn Mirror.withdraw(edit self, tile: Tile, now: Moment) -> Stamp? {
+  // Afterward, no image of the tile is left here.
+  claim if @buckets.get(@leaf_of(tile)) is some(bucket) {
+    every _, held in bucket.versions {
+      if held.tile == tile { held.content is :marker }
+    }
+  }
+
   if @look_up(tile) is not some(:image(_)) { return none }
   @write(Version { tile, content: :marker, written_at: now })
 }
