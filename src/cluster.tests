@@ -104,3 +104,18 @@ test "a wait that can never end is reported" {
   var cluster = trio()
   expect cluster.run_calmly_until(_ => false) fails NeverSettled {}
 }
+
+test "the referee catches a mirror that returns with a blank disk" {
+  var cluster = trio()
+  cluster.publish(1, harbor, "docks".bytes)
+  cluster.nodes[1].state = :crashed(Map())
+
+  var explanation = ""
+  _ = cluster.finish() catch Violation(violation) {
+    explanation = cluster.explain(violation)
+    0s
+  }
+
+  expect explanation
+    == "a rule was broken at 0s, for tile 3/4/2: a lacks an image that nobody withdrew or replaced"
+}
