@@ -64,25 +64,16 @@ fn versions_in(messages: [Message]) -> List<Version> {
 
 fn tile_numbered(number: Int) -> Tile { tiles.numbered(number) else panic("it's on the map") }
 
-// Returns two mirrors that hold the same 2,000 tiles.
-fn twins(depth: Depth) -> (Mirror, Mirror) {
+test "among 2,000 tiles, no change costs one fingerprint, and one costs one path and one image" {
+  depth = each(2, 3)
   var first = new_mirror(0, depth), second = new_mirror(1, depth)
   for number in 0..2000 {
     _ = first.publish(tile_numbered(number), "roads".bytes, at(0))
   }
 
   expect versions_in(repair(edit first, edit second)).size == 2000
-  (first, second)
-}
-
-test "mirrors that agree exchange one fingerprint" {
-  var (first, second) = twins(2)
   expect repair(edit first, edit second) == [first.begin_repair()]
-}
 
-test "one changed tile costs one path down the tree and one image" {
-  depth = each(2, 3)
-  var (first, second) = twins(depth)
   edit changed = if each(true, false) { first } else { second }
   _ = changed.publish(harbor, "marina".bytes, at(1))
 
