@@ -6,6 +6,9 @@
   take a withdrawal to cover the images that its mirror had heard of. An image that it hadn't heard
   of counts as new and is kept, so the address then shows that image, and never a withdrawn one.
   Letting the withdrawal win would make the outcome depend on whether its marker had been purged.
+- **May a mirror serve its old copy before it hears of the withdrawal?** We say yes. A mirror that
+  returns or is cut off keeps serving, and can pass the copy to others that haven't heard either.
+  It goes at the first repair with a mirror that has. The alternative is to stop serving when alone.
 - **Can a crash damage a mirror's disk?** We assume not. A mirror returns with all that it had
   saved, however long ago that was. Restoring a mirror from an earlier backup isn't simulated, and
   would need it to rejoin under a new id, or it would use its stamps twice.
@@ -23,3 +26,15 @@
    image that the other has said it knows of.
 
 ## Other rules that a user would notice
+- Withdrawing a tile at a mirror that has no image of it is refused, and leaves no marker.
+- A withdrawn address can be published again, before or after its marker is purged.
+- If rival images were written at the same moment, the one from the mirror named last is shown.
+- A marker's life is counted from when it was written, and a purge spreads by repair, so the mirror
+  with the fastest clock purges it for everyone.
+- Mirrors only count as agreeing when their markers match too, so a steady run of purges can stretch
+  a storm's "seconds to agree" to about the life of a marker.
+- A script's steps take no time, apart from `wait` and `settle`. A step that's refused, such as a
+  write to a crashed mirror, stops the script. A storm counts refused writes and goes on.
+- There's one split at a time: a new one replaces the last. Messages that were sent before a crash
+  can still arrive, and those that reach a crashed mirror or a split are dropped.
+- Zoom levels run from 0 to 30, and no time in an option or a script may be over a year.
