@@ -2,7 +2,7 @@
 // that changes a mirror fails with a Violation if that breaks a rule.
 import random
 import ./buckets { Content, Image, Version }
-import ./digests { Branch, Fingerprint }
+import ./digests { Branch }
 import ./mirrors { Message, Mirror, Policy, Saved }
 import ./network { Faults, Network, Packet, Span }
 import ./referee { Referee, Violation }
@@ -206,21 +206,31 @@ fn Cluster.run_calmly_until(edit self, is_done: fn(Cluster) -> Bool) -> Duration
   @now - start
 }
 
+// This compares the buckets themselves, since the fingerprints are among the things on trial.
 fn Cluster.agrees(self) -> Bool {
-  var roots = Map<Bool, Fingerprint>()  // There's one for each side of the split.
+  var firsts = Map<Bool, MirrorId>()  // The first running mirror on each side of the split.
   for id in 0..@nodes.size {
     mirror = @mirror(id) else continue
-    root = mirror.digest(digests.root).fingerprint
-    if roots.get_or_insert(@network.cut_off.has(id), root) != root { return false }
+    first = @mirror(firsts.get_or_insert(@network.cut_off.has(id), id)) else panic("it's running")
+    if first.id != id and not (is_matched_in(mirror, first) and is_matched_in(first, mirror)) {
+      return false
+    }
   }
 
   true
 }
 
+// A bucket that has heard of no writes is as good as none.
+fn is_matched_in(mirror: Mirror, other: Mirror) -> Bool {
+  mirror.buckets.all(
+    (leaf, bucket) => bucket.seen.latest.is_empty() or other.buckets.get(leaf) == bucket
+  )
+}
+
 fn Cluster.is_at_rest(self) -> Bool {
   @now >= @network.last_delayed_arrival
-    and @agrees()
     and not @nodes.any(node => node.state is :running(mirror) and mirror.has_markers())
+    and @agrees()  // This comes last because it reads every version.
 }
 
 // Prints a line that begins with the simulated time.

@@ -1,4 +1,5 @@
-import ./helpers { airport, harbor, image }
+import ./buckets { Bucket }
+import ./helpers { airport, harbor, image, version }
 
 const stormy = Faults { loss: 20, repeat: 10, delay: 300ms, late: 2, late_by: 1m }
 
@@ -74,6 +75,37 @@ test "settling brings each side of a split to agree, even if the network was los
   expect cluster.shows(1, harbor) == image("docks") and cluster.shows(2, harbor) is none
   expect cluster.settle() == 0s
   expect not cluster.network.is_calm
+}
+
+// Restarts a mirror from a disk that has only this bucket, in the harbor's leaf.
+fn Cluster.swap_disk(edit self, id: MirrorId, bucket: Bucket) {
+  leaf = digests.leaf_of(harbor, @setup.policy.depth)
+  @nodes[id].state = :crashed(Map.of_pairs([(leaf, bucket)]))
+  @restart(id)
+}
+
+fn Cluster.root(self, id: MirrorId) -> digests.Fingerprint {
+  (@mirror(id) else panic("it's running")).digest(digests.root).fingerprint
+}
+
+test "mirrors whose fingerprints match haven't settled if their images differ" {
+  var cluster = trio(), forgery = Bucket.new()
+  cluster.publish(0, harbor, "docks".bytes)
+  _ = cluster.settle()
+
+  _ = forgery.write(0, version(harbor, image("swamp")))  // It gets the same stamp.
+  cluster.swap_disk(each(0..3), forgery)
+  expect cluster.root(0) == cluster.root(1) and cluster.root(1) == cluster.root(2)
+  expect cluster.settle() fails NeverSettled {}
+}
+
+test "a tile that one mirror alone has is a difference, and an empty bucket isn't" {
+  var cluster = trio()
+  id = each(0..3)
+  cluster.swap_disk(id, Bucket.new())
+  expect cluster.agrees()
+  cluster.publish(id, airport, "runway".bytes)
+  expect not cluster.agrees()
 }
 
 test "all three write one tile at once, and end up showing the same image" (seed: u32) {
