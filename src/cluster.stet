@@ -144,6 +144,7 @@ fn Cluster.deliver(edit self, packet: Packet) {
     panic("patches go to the mirror that asked for them, and it forgets nothing")
   }
 
+  referee.inspect_replies(mirror, packet.message, replies)
   if packet.message is :offer(leaf, _) | :finish(leaf, _) { @inspect(packet.to, leaf) }
   for message in take replies { @send(Packet { from: packet.to, to: packet.from, message }) }
 }
@@ -239,6 +240,6 @@ pub fn Cluster.announce(self, text: Str) {
 }
 
 pub fn Cluster.explain(self, violation: Violation) -> Text {
-  Violation { mirror, tile, offense } = violation
-  "a rule was broken at {@now}, for tile {tile}: {@names[mirror]} {offense.description}"
+  Violation { mirror, place, offense } = violation
+  "a rule was broken at {@now}, for {place}: {@names[mirror]} {offense.description}"
 }

@@ -25,7 +25,7 @@ pub fn Branch.children(self) -> List<Branch> {
   List.filled_by(16, digit => Branch { level: @level + 1, prefix: @prefix * 16 + digit })
 }
 
-fn Branch.parent(self) -> Branch? {
+pub fn Branch.parent(self) -> Branch? {
   if @level == 0 { none } else { Branch { level: @level - 1, prefix: @prefix / 16 } }
 }
 

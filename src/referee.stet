@@ -1,20 +1,36 @@
 // Watches a simulation and stops it when a rule is broken. It remembers every write for good, and
-// judges by the versions that mirrors hold, without looking at their vectors or fingerprints.
-import ./buckets { Version }
+// judges what mirrors hold by their versions alone, without looking at their vectors or
+// fingerprints. It judges what they send by the message that they're replying to.
+import ./buckets { Patch, Version }
 import ./digests { Branch }
-import ./stamps { MirrorId, Stamp }
+import ./mirrors { Digest, Message, Mirror }
+import ./stamps { MirrorId, Seen, Stamp }
 import ./tiles { Tile }
 
-pub table Offense | description: Str {
-  came_back       | "holds a version that it knew to be withdrawn, replaced or purged"
-  lost            | "lacks an image that nobody withdrew or replaced"
-  forged          | "holds a version that nobody wrote"
-  stamp_reused    | "used a stamp twice"
-  stale           | "still holds a withdrawn or replaced image"
-  marker_kept     | "still holds a marker"
+pub table Offense  | description: Str {
+  came_back        | "holds a version that it knew to be withdrawn, replaced or purged"
+  lost             | "lacks an image that nobody withdrew or replaced"
+  forged           | "holds a version that nobody wrote"
+  stamp_reused     | "used a stamp twice"
+  stale            | "still holds a withdrawn or replaced image"
+  marker_kept      | "still holds a marker"
+  needless_descent | "descended where no fingerprints disagreed"
+  needless_version | "sent a version that its peer had said it knew of"
+  uncalled_for     | "sent a reply that the message didn't call for"
 }
 
-pub data Violation { mirror: MirrorId, tile: Tile, offense: Offense }
+pub type Place = tile(Tile) | branch(Branch)
+
+pub Place is Shown {
+  fn text(self) -> Text {
+    match self {
+      :tile(tile) => "tile {tile}"
+      :branch(branch) => "branch {branch}"
+    }
+  }
+}
+
+pub data Violation { mirror: MirrorId, place: Place, offense: Offense }
 
 type Fate = standing | replaced | withdrawn(marker: Stamp)
 
@@ -55,7 +71,7 @@ pub fn Referee.live_tile_count(self) -> Int {
 pub fn Referee.record(edit self, mirror: MirrorId, leaf: Branch, stamp: Stamp, version: Version) {
   edit ledger = @ledgers.get_or_insert_by(leaf, () => Ledger.new(@mirror_count))
   if ledger.writes.has(stamp) {
-    fail Violation { mirror, tile: version.tile, offense: :stamp_reused }
+    fail Violation { mirror, place: :tile(version.tile), offense: :stamp_reused }
   }
 
   overwrote = ledger.views[mirror].held.keys()
@@ -76,7 +92,7 @@ pub fn Referee.inspect(edit self, mirror: MirrorId, leaf: Branch, versions: Map<
   for stamp, version in versions {
     if ledger.views[mirror].held.has(stamp) { continue }
     if ledger.writes.get(stamp)?.version != version {
-      fail Violation { mirror, tile: version.tile, offense: :forged }
+      fail Violation { mirror, place: :tile(version.tile), offense: :forged }
     }
 
     ledger.views[mirror].held.add(stamp)
@@ -88,7 +104,7 @@ pub fn Referee.inspect(edit self, mirror: MirrorId, leaf: Branch, versions: Map<
       ledger.release(mirror, stamp)
       if ledger.has_outlived_marker(stamp) { @dropped_without_marker += 1 }
     } else if ledger.views[mirror].barred.has(stamp) {
-      fail Violation { mirror, tile: versions[stamp].tile, offense: :came_back }
+      fail Violation { mirror, place: :tile(versions[stamp].tile), offense: :came_back }
     }
   }
 }
@@ -106,7 +122,51 @@ pub fn Referee.audit(edit self, mirror: MirrorId, leaf: Branch, versions: Map<St
       (none, :marker) => :marker_kept
     }
 
-    fail Violation { mirror, tile: write.version.tile, offense }
+    fail Violation { mirror, place: :tile(write.version.tile), offense }
+  }
+}
+
+// Checks that only differences travel. Call this with a mirror's replies to each message.
+pub fn inspect_replies(mirror: Mirror, heard: Message, replies: [Message]) {
+  for reply in replies {
+    branch = subject_of(reply)
+    match (heard, reply) {
+      (:compare(theirs), :compare(ours)) if are_children(ours, branch) =>
+        inspect_descent(mirror, theirs, branch)
+      (:compare(theirs), :ask(_, _)) => inspect_descent(mirror, theirs, branch)
+      (:ask(leaf, seen), :offer(_, patch)) if leaf == branch =>
+        inspect_patch(mirror.id, seen, patch)
+      (:offer(leaf, theirs), :finish(_, patch)) if leaf == branch =>
+        inspect_patch(mirror.id, theirs.seen, patch)
+      else => fail Violation { mirror: mirror.id, place: :branch(branch), offense: :uncalled_for }
+    }
+  }
+}
+
+// The branch that a reply descends into, or the leaf that it repairs.
+fn subject_of(reply: Message) -> Branch {
+  match reply {
+    :compare(ours) => ours.first()?.branch.parent() else digests.root
+    :ask(leaf, _) | :offer(leaf, _) | :finish(leaf, _) => leaf
+  }
+}
+
+fn are_children(sent: [Digest], branch: Branch) -> Bool {
+  sent.all(digest => digest.branch.parent() == branch)
+}
+
+fn inspect_descent(mirror: Mirror, theirs: [Digest], branch: Branch) {
+  ours = mirror.digest(branch).fingerprint
+  if not theirs.any(digest => digest.branch == branch and digest.fingerprint != ours) {
+    fail Violation { mirror: mirror.id, place: :branch(branch), offense: :needless_descent }
+  }
+}
+
+fn inspect_patch(mirror: MirrorId, known: Seen, patch: Patch) {
+  for stamp, version in patch.news {
+    if known.has(stamp) {
+      fail Violation { mirror, place: :tile(version.tile), offense: :needless_version }
+    }
   }
 }
 
@@ -122,7 +182,7 @@ fn Ledger.bar_ancestors(edit self, mirror: MirrorId, stamp: Stamp) {
 
 fn Ledger.release(edit self, mirror: MirrorId, stamp: Stamp) {
   if @writes[stamp].is_live_image() {
-    fail Violation { mirror, tile: @writes[stamp].version.tile, offense: :lost }
+    fail Violation { mirror, place: :tile(@writes[stamp].version.tile), offense: :lost }
   }
 
   @views[mirror].held.swap_remove(stamp)
