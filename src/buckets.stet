@@ -74,6 +74,20 @@ pub fn Bucket.oldest_marker(self) -> Moment? {
     .min()
 }
 
+// Of two rival versions, says whether readers should get the first.
+pub spec fn outranks(stamp: Stamp, held: Version, rival_stamp: Stamp, rival: Version) -> Bool {
+  if (held.content is :marker) != (rival.content is :marker) { return rival.content is :marker }
+  if held.written_at != rival.written_at { return held.written_at > rival.written_at }
+  if stamp.author != rival_stamp.author { return stamp.author > rival_stamp.author }
+  stamp.serial >= rival_stamp.serial
+}
+
+pub spec fn Bucket.is_winner(self, stamp: Stamp) -> Bool {
+  @versions.get(stamp) is some(held) and every rival_stamp, rival in @versions {
+    if rival.tile == held.tile { outranks(stamp, held, rival_stamp, rival) }
+  }
+}
+
 // Returns what a reader of the tile gets. Among rival versions, an image beats a marker, and then
 // the later write wins, so buckets that hold the same versions give the same answer.
 pub fn Bucket.look_up(self, tile: Tile) -> Content? {
@@ -86,9 +100,32 @@ pub fn Bucket.look_up(self, tile: Tile) -> Content? {
     if held.tile == tile and held.content is :image(_) { result is some(:image(_)) }
   }
 
+  // A tile is only absent if no version of it is held, so a marker is reported too.
+  claim (result is none) == every _, held in @versions { held.tile != tile }
+  claim every stamp, held in @versions {
+    if held.tile == tile and @is_winner(stamp) { result == held.content }
+  }
+
+  claim if result is not none {
+    any stamp, held in @versions { held.tile == tile and @is_winner(stamp) }
+  }
+
   rivals = @versions.filter((_, held) => held.tile == tile).into_list()
   winner = try rivals.max_by(((stamp, held)) => (held.content is :image(_), held.written_at, stamp))
+  prove @versions.get(winner.0) == winner.1 and winner.1.tile == tile
+  prove every stamp, held in @versions {
+    if held.tile == tile { outranks(winner.0, winner.1, stamp, held) }
+  }
+
+  prove @is_winner(winner.0)
   winner.1.content
+}
+
+// What's shown doesn't depend on the order in which the versions arrived.
+pub proof fn same_versions_show_the_same(first: Bucket, second: Bucket, tile: Tile) {
+  require every stamp: Stamp { first.versions.get(stamp) == second.versions.get(stamp) }
+
+  claim first.look_up(tile) == second.look_up(tile)
 }
 
 // Tells a peer all that a bucket knows, without the versions that the peer has already seen. It's a

@@ -51,8 +51,46 @@ fn Mirror.reindex(edit self, leaf: Branch) {
 
 pub fn Mirror.leaf_of(self, tile: Tile) -> Branch { digests.leaf_of(tile, @policy.depth) }
 
+// The version that this mirror holds under a stamp. Stamps are only unique within a leaf.
+pub spec fn Mirror.held(self, leaf: Branch, stamp: Stamp) -> Version? {
+  if @buckets.get(leaf) is some(bucket) { bucket.versions.get(stamp) } else { none }
+}
+
 pub fn Mirror.look_up(self, tile: Tile) -> Content? {
+  spec leaf = @leaf_of(tile)
+
+  // A reader only gets a version of that tile that the mirror holds.
+  claim if result is some(content) {
+    any stamp: Stamp {
+      @held(leaf, stamp) is some(held) and held.tile == tile and held.content == content
+    }
+  }
+
+  // A held image is never hidden, and a held marker is reported unless there's an image too.
+  claim every stamp: Stamp {
+    if @held(leaf, stamp) is some(held) and held.tile == tile {
+      result is some(:image(_)) or result == held.content
+    }
+  }
+
+  // Among rivals, it's the winner.
+  claim if @buckets.get(leaf) is some(bucket) { result == bucket.look_up(tile) }
+
   (try @buckets.get(@leaf_of(tile))).look_up(tile)
+}
+
+// Two mirrors that hold the same versions in a tile's leaf show the same thing for it.
+pub proof fn same_versions_show_the_same(first: Mirror, second: Mirror, tile: Tile) {
+  spec leaf = first.leaf_of(tile)
+
+  require first.policy.depth == second.policy.depth
+  require every stamp: Stamp { first.held(leaf, stamp) == second.held(leaf, stamp) }
+
+  claim first.look_up(tile) == second.look_up(tile)
+
+  if first.buckets.get(leaf) is some(ours) and second.buckets.get(leaf) is some(theirs) {
+    buckets.same_versions_show_the_same(ours, theirs, tile)
+  }
 }
 
 pub fn Mirror.publish(edit self, tile: Tile, image: Image, now: Moment) -> Stamp {
