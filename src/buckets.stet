@@ -68,7 +68,19 @@ pub fn Bucket.purge(edit self, cutoff: Moment) {
   @versions.retain((_, held) => held.content is :image(_) or held.written_at > cutoff)
 }
 
+// Says whether `oldest` is when the bucket's oldest marker was written, or none if it has no
+// marker.
+pub spec fn Bucket.has_oldest_marker(self, oldest: Moment?) -> Bool {
+  some(time) = oldest else return every _, held in @versions { held.content is :image(_) }
+  (any _, held in @versions { held.content is :marker and held.written_at == time })
+    and every _, held in @versions {
+      if held.content is :marker { time <= held.written_at }
+    }
+}
+
 pub fn Bucket.oldest_marker(self) -> Moment? {
+  claim @has_oldest_marker(result)
+
   @versions
     .filter_map((_, held) => if held.content is :marker { held.written_at } else { none })
     .min()

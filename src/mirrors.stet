@@ -13,14 +13,39 @@ pub data Policy { depth: Depth, marker_life: Duration }
 // What survives a crash: a bucket for each leaf that the mirror has heard of a write to.
 pub type Saved = Map<Branch, Bucket>
 
+// What's worked out from the buckets, and only kept in memory.
+type Index { tree: Tree, oldest_markers: Map<Branch, Moment> }
+
+spec fn Index.describes(self, leaf: Branch, stored: Bucket?) -> Bool {
+  if stored is some(bucket) {
+    bucket.has_oldest_marker(@oldest_markers.get(leaf))
+  } else {
+    not @oldest_markers.has(leaf)
+  }
+}
+
+fn Index.update(edit self, leaf: Branch, bucket: Bucket) {
+  claim @describes(leaf, bucket)
+  claim every other: Branch {
+    other == leaf or @oldest_markers.get(other) == (old @oldest_markers).get(other)
+  }
+
+  @tree.update(leaf, bucket)
+  if bucket.oldest_marker() is some(written_at) {
+    @oldest_markers[leaf] = written_at
+  } else {
+    @oldest_markers.swap_remove(leaf)
+  }
+}
+
 pub type Mirror {
   pub readonly id: MirrorId,
   pub readonly policy: Policy,
   pub readonly buckets: Saved,
-  // These two are worked out from the buckets, and only kept in memory.
-  tree: Tree,
-  oldest_markers: Map<Branch, Moment>,
+  index: Index,
 }
+  // No change to a bucket can leave the index out of date.
+  claim every leaf: Branch { @index.describes(leaf, @buckets.get(leaf)) }
   // Nothing that a publisher or a peer does can bring back a version that this mirror has retired.
   claim every method {
     every leaf, before in old @buckets {
@@ -32,21 +57,9 @@ pub type Mirror {
 pub fn Mirror.start(id: MirrorId, policy: Policy, saved: Saved) -> Mirror {
   claim identical(result.buckets, saved)
 
-  var mirror = Mirror { id, policy, buckets: saved, tree: Tree.new(), oldest_markers: Map() }
-  for leaf, _ in saved { mirror.reindex(leaf) }
-  mirror
-}
-
-// Call this after each change to a bucket.
-fn Mirror.reindex(edit self, leaf: Branch) {
-  claim identical(@buckets, old @buckets)
-
-  @tree.update(leaf, @buckets[leaf])
-  if @buckets[leaf].oldest_marker() is some(written_at) {
-    @oldest_markers[leaf] = written_at
-  } else {
-    @oldest_markers.swap_remove(leaf)
-  }
+  var index = Index { tree: Tree.new(), oldest_markers: Map() }
+  for leaf, bucket in saved { index.update(leaf, bucket) }
+  Mirror { id, policy, buckets: saved, index }
 }
 
 pub fn Mirror.leaf_of(self, tile: Tile) -> Branch { digests.leaf_of(tile, @policy.depth) }
@@ -54,6 +67,10 @@ pub fn Mirror.leaf_of(self, tile: Tile) -> Branch { digests.leaf_of(tile, @polic
 // The version that this mirror holds under a stamp. Stamps are only unique within a leaf.
 pub spec fn Mirror.held(self, leaf: Branch, stamp: Stamp) -> Version? {
   if @buckets.get(leaf) is some(bucket) { bucket.versions.get(stamp) } else { none }
+}
+
+pub spec fn Mirror.has_seen(self, leaf: Branch, stamp: Stamp) -> Bool {
+  @buckets.get(leaf) is some(bucket) and bucket.seen.has(stamp)
 }
 
 pub fn Mirror.look_up(self, tile: Tile) -> Content? {
@@ -113,21 +130,70 @@ pub fn Mirror.withdraw(edit self, tile: Tile, now: Moment) -> Stamp? {
 
 fn Mirror.write(edit self, version: Version) -> Stamp {
   leaf = @leaf_of(version.tile)
-  stamp = @buckets.get_or_insert(leaf, Bucket.new()).write(@id, version)
-  @reindex(leaf)
+  edit bucket = @buckets.get_or_insert(leaf, Bucket.new())
+  stamp = bucket.write(@id, version)
+  @index.update(leaf, bucket)
   stamp
 }
 
-pub fn Mirror.has_markers(self) -> Bool { not @oldest_markers.is_empty() }
+pub fn Mirror.has_markers(self) -> Bool {
+  claim result == any _, bucket in @buckets {
+    any _, held in bucket.versions { held.content is :marker }
+  }
+
+  not @index.oldest_markers.is_empty()
+}
+
+// What's left of a version once the markers from `cutoff` or earlier have gone.
+pub spec fn after_purge(version: Version?, cutoff: Moment) -> Version? {
+  if version is some(held) and held.content is :marker and held.written_at <= cutoff {
+    none
+  } else {
+    version
+  }
+}
 
 // Purges the markers that have lived out their time, and returns the leaves that they were in.
 pub fn Mirror.purge(edit self, now: Moment) -> List<Branch> {
+  // Every marker that's due goes, in whichever leaf, and nothing else does.
+  claim every leaf: Branch, stamp: Stamp {
+    @held(leaf, stamp) == after_purge((old self).held(leaf, stamp), now - @policy.marker_life)
+  }
+
+  claim every leaf: Branch, stamp: Stamp {
+    @has_seen(leaf, stamp) == (old self).has_seen(leaf, stamp)
+  }
+
   cutoff = now - @policy.marker_life
-  due = @oldest_markers.filter((_, written_at) => written_at <= cutoff).keys()
-  for leaf in due {
-    @buckets[leaf].purge(cutoff)
-    @reindex(leaf)
+  due = @index.oldest_markers.filter((_, written_at) => written_at <= cutoff).keys()
+  for at, leaf in due {
+    invariant @policy == old @policy and @id == old @id
+    invariant every other: Branch, stamp: Stamp {
+      spec before = (old self).held(other, stamp)
+      @held(other, stamp) == if due[..at].has(other) { after_purge(before, cutoff) } else { before }
+    }
+
+    invariant every other: Branch, stamp: Stamp {
+      @has_seen(other, stamp) == (old self).has_seen(other, stamp)
+    }
+
+    @purge_leaf(leaf, cutoff)
   }
 
   due
+}
+
+fn Mirror.purge_leaf(edit self, leaf: Branch, cutoff: Moment) {
+  claim every other: Branch, stamp: Stamp {
+    spec before = (old self).held(other, stamp)
+    @held(other, stamp) == if other == leaf { after_purge(before, cutoff) } else { before }
+  }
+
+  claim every other: Branch, stamp: Stamp {
+    @has_seen(other, stamp) == (old self).has_seen(other, stamp)
+  }
+
+  edit bucket = @buckets[leaf]
+  bucket.purge(cutoff)
+  @index.update(leaf, bucket)
 }

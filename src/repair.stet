@@ -40,7 +40,7 @@ fn summarize(patch: Patch) -> Text {
 }
 
 pub fn Mirror.digest(self, branch: Branch) -> Digest {
-  Digest { branch, fingerprint: @tree.fingerprint(branch) }
+  Digest { branch, fingerprint: @index.tree.fingerprint(branch) }
 }
 
 pub fn Mirror.begin_repair(self) -> Message { :compare([@digest(digests.root)]) }
@@ -87,8 +87,9 @@ fn Mirror.patch_for(self, leaf: Branch, peer: Seen) -> Patch {
 }
 
 fn Mirror.apply(edit self, leaf: Branch, patch: Patch) {
-  @buckets.get_or_insert(leaf, Bucket.new()).apply(patch)
-  @reindex(leaf)
+  edit bucket = @buckets.get_or_insert(leaf, Bucket.new())
+  bucket.apply(patch)
+  @index.update(leaf, bucket)
 }
 
 // Each round, a mirror begins a repair with the next of its peers. Taking them in turn, and not at
