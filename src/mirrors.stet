@@ -52,10 +52,11 @@ pub type Mirror {
       @buckets.get(leaf) is some(after) and keeps_retired(before, after)
     }
   }
+  claim every method { @id == old @id and @policy == old @policy }
 
 // Starts a mirror from what it had saved, which is empty the first time.
 pub fn Mirror.start(id: MirrorId, policy: Policy, saved: Saved) -> Mirror {
-  claim identical(result.buckets, saved)
+  claim identical(result.buckets, saved) and result.id == id and result.policy == policy
 
   var index = Index { tree: Tree.new(), oldest_markers: Map() }
   for leaf, bucket in saved { index.update(leaf, bucket) }
@@ -110,7 +111,30 @@ pub proof fn same_versions_show_the_same(first: Mirror, second: Mirror, tile: Ti
   }
 }
 
+// Says whether this is the earlier mirror after one write. The version has a new stamp, and takes
+// the place of those of its own tile. All else is as it was.
+pub spec fn Mirror.has_written(self, earlier: Mirror, version: Version, fresh: Stamp) -> Bool {
+  home = earlier.leaf_of(version.tile)
+  fresh.author == earlier.id
+    and not earlier.has_seen(home, fresh)
+    and every leaf: Branch, stamp: Stamp {
+      before = earlier.held(leaf, stamp)
+      if leaf == home and stamp == fresh {
+        @has_seen(leaf, stamp) and @held(leaf, stamp) == version
+      } else {
+        is_replaced = leaf == home and before is some(held) and held.tile == version.tile
+        @has_seen(leaf, stamp) == earlier.has_seen(leaf, stamp)
+          and @held(leaf, stamp) == if is_replaced { none } else { before }
+      }
+    }
+}
+
 pub fn Mirror.publish(edit self, tile: Tile, image: Image, now: Moment) -> Stamp {
+  claim @has_written(old self, Version { tile, content: :image(image), written_at: now }, result)
+
+  // Readers get it at once, whatever the clock says.
+  claim @look_up(tile) == :image(image)
+
   @write(Version { tile, content: :image(image), written_at: now })
 }
 
@@ -124,11 +148,21 @@ pub fn Mirror.withdraw(edit self, tile: Tile, now: Moment) -> Stamp? {
     }
   }
 
+  claim (result is not none) == ((old self).look_up(tile) is some(:image(_)))
+  claim if result is some(stamp) {
+    @has_written(old self, Version { tile, content: :marker, written_at: now }, stamp)
+      and @look_up(tile) == :marker
+  } else {
+    identical(self, old self)
+  }
+
   if @look_up(tile) is not some(:image(_)) { return none }
   @write(Version { tile, content: :marker, written_at: now })
 }
 
 fn Mirror.write(edit self, version: Version) -> Stamp {
+  claim @has_written(old self, version, result)
+
   leaf = @leaf_of(version.tile)
   edit bucket = @buckets.get_or_insert(leaf, Bucket.new())
   stamp = bucket.write(@id, version)

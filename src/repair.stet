@@ -45,9 +45,56 @@ pub fn Mirror.digest(self, branch: Branch) -> Digest {
 
 pub fn Mirror.begin_repair(self) -> Message { :compare([@digest(digests.root)]) }
 
+// Says whether this is the earlier mirror after it has learned all that a patch's sender knew of
+// one leaf. All else is as it was.
+pub spec fn Mirror.has_applied(self, earlier: Mirror, patched: Branch, patch: Patch) -> Bool {
+  every leaf: Branch, stamp: Stamp {
+    before = earlier.held(leaf, stamp)
+    if leaf != patched or not patch.seen.has(stamp) {
+      @has_seen(leaf, stamp) == earlier.has_seen(leaf, stamp) and @held(leaf, stamp) == before
+    } else if earlier.has_seen(leaf, stamp) {
+      @has_seen(leaf, stamp)
+        and @held(leaf, stamp) == if patch.holds(stamp) { before } else { none }
+    } else {
+      @has_seen(leaf, stamp) and @held(leaf, stamp) == patch.news.get(stamp)
+    }
+  }
+}
+
+// A patch only makes sense to a mirror that has seen all the versions that it leaves out.
+pub spec fn Mirror.can_apply(self, leaf: Branch, patch: Patch) -> Bool {
+  every stamp in patch.kept { @has_seen(leaf, stamp) }
+}
+
+pub spec fn Mirror.knows_the_same(self, other: Mirror, leaf: Branch) -> Bool {
+  every stamp: Stamp {
+    @has_seen(leaf, stamp) == other.has_seen(leaf, stamp)
+      and @held(leaf, stamp) == other.held(leaf, stamp)
+  }
+}
+
 // Returns the replies for the message's sender. It only fails if it's given a patch that was meant
 // for another mirror.
 pub fn Mirror.receive(edit self, message: Message) -> List<Message> {
+  // Only a patch changes a mirror, and one that's refused changes nothing that it knows.
+  claim match message {
+    :compare(_) | :ask(_, _) => succeeds and identical(self, old self)
+    :offer(leaf, patch) | :finish(leaf, patch) => if (old self).can_apply(leaf, patch) {
+      succeeds and @has_applied(old self, leaf, patch)
+    } else {
+      fails and every other: Branch { @knows_the_same(old self, other) }
+    }
+  }
+
+  // No message takes a version away, unless its sender had seen that very version and dropped it.
+  claim every leaf: Branch, stamp: Stamp {
+    if (old self).held(leaf, stamp) is some(held) and @held(leaf, stamp) != held {
+      message is :offer(patched, patch) | :finish(patched, patch)
+        and patched == leaf
+        and patch.has_retired(stamp)
+    }
+  }
+
   match message {
     :compare(theirs) => @compare(theirs)
     :ask(leaf, seen) => [:offer(leaf, @patch_for(leaf, seen))]
@@ -87,6 +134,12 @@ fn Mirror.patch_for(self, leaf: Branch, peer: Seen) -> Patch {
 }
 
 fn Mirror.apply(edit self, leaf: Branch, patch: Patch) {
+  claim succeeds == (old self).can_apply(leaf, patch)
+  claim if succeeds { @has_applied(old self, leaf, patch) }
+  claim if fails {
+    every other: Branch { @knows_the_same(old self, other) }
+  }
+
   edit bucket = @buckets.get_or_insert(leaf, Bucket.new())
   bucket.apply(patch)
   @index.update(leaf, bucket)
