@@ -20,7 +20,7 @@ test "neighboring tiles are spread evenly over the leaves" {
 }
 
 test "a write changes the branches above its leaf, and no others" {
-  var tree = Tree.new(), bucket = Bucket.new()
+  var tree = Tree.new(2), bucket = Bucket.new()
   leaf = Branch { level: 2, prefix: 0xa3 }
   tree.update(leaf, bucket)
   expect tree.fingerprint(root) == blank
@@ -29,7 +29,7 @@ test "a write changes the branches above its leaf, and no others" {
   tree.update(leaf, bucket)
   expect tree.fingerprints.keys().map(branch => "{branch}") == ["#a3", "#a", "root"]
 
-  var elsewhere = Tree.new()
+  var elsewhere = Tree.new(2)
   elsewhere.update(Branch { level: 2, prefix: 0xa4 }, bucket)
   expect elsewhere.fingerprint(root) != tree.fingerprint(root)
 }

@@ -17,6 +17,7 @@ pub type Saved = Map<Branch, Bucket>
 type Index { tree: Tree, oldest_markers: Map<Branch, Moment> }
 
 spec fn Index.describes(self, leaf: Branch, stored: Bucket?) -> Bool {
+  if leaf.level == @tree.depth and not @tree.describes(leaf, stored) { return false }
   if stored is some(bucket) {
     bucket.has_oldest_marker(@oldest_markers.get(leaf))
   } else {
@@ -25,9 +26,12 @@ spec fn Index.describes(self, leaf: Branch, stored: Bucket?) -> Bool {
 }
 
 fn Index.update(edit self, leaf: Branch, bucket: Bucket) {
-  claim @describes(leaf, bucket)
-  claim every other: Branch {
-    other == leaf or @oldest_markers.get(other) == (old @oldest_markers).get(other)
+  require leaf.level == @tree.depth
+  proved require if bucket.seen.latest.is_empty() { @tree.describes(leaf, none) }
+
+  claim @tree.depth == old @tree.depth and @describes(leaf, bucket)
+  claim every other: Branch, stored: Bucket? {
+    if other != leaf and (old self).describes(other, stored) { @describes(other, stored) }
   }
 
   @tree.update(leaf, bucket)
@@ -44,6 +48,8 @@ pub type Mirror {
   pub readonly buckets: Saved,
   index: Index,
 }
+  claim @index.tree.depth == @policy.depth
+    and every leaf, _ in @buckets { leaf.level == @policy.depth }
   // No change to a bucket can leave the index out of date.
   claim every leaf: Branch { @index.describes(leaf, @buckets.get(leaf)) }
   // Nothing that a publisher or a peer does can bring back a version that this mirror has retired.
@@ -56,10 +62,20 @@ pub type Mirror {
 
 // Starts a mirror from what it had saved, which is empty the first time.
 pub fn Mirror.start(id: MirrorId, policy: Policy, saved: Saved) -> Mirror {
+  require saved.all((leaf, _) => leaf.level == policy.depth)
   claim identical(result.buckets, saved) and result.id == id and result.policy == policy
 
-  var index = Index { tree: Tree.new(), oldest_markers: Map() }
-  for leaf, bucket in saved { index.update(leaf, bucket) }
+  var index = Index { tree: Tree.new(policy.depth), oldest_markers: Map() }
+  for leaf, bucket in saved {
+    invariant index.tree.depth == policy.depth
+    invariant every other: Branch {
+      index.describes(other, if _rest.has(other) { none } else { saved.get(other) })
+    }
+
+    prove index.describes(leaf, none)
+    index.update(leaf, bucket)
+  }
+
   Mirror { id, policy, buckets: saved, index }
 }
 
@@ -173,6 +189,13 @@ fn Mirror.write(edit self, version: Version) -> Stamp {
 pub fn Mirror.has_markers(self) -> Bool {
   claim result == any _, bucket in @buckets {
     any _, held in bucket.versions { held.content is :marker }
+  }
+
+  prove every leaf, _ in @index.oldest_markers {
+    @buckets.get(leaf) is some(bucket)
+      and any _, held in bucket.versions { held.content is :marker }
+  } by {
+    prove @index.describes(leaf, @buckets.get(leaf))
   }
 
   not @index.oldest_markers.is_empty()

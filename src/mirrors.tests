@@ -109,6 +109,16 @@ test "a purged withdrawal spreads through a mirror that never had the tile or it
   expect bystander.look_up(airport) == image("runway")
 }
 
+test "a patch from a tree of another depth is refused, and changes nothing" {
+  var sender = new_mirror(0, depth: each(0, 1, 3)), receiver = new_mirror(1, depth: 2)
+  _ = sender.publish(harbor, "docks".bytes, at(0))
+  leaf = sender.leaf_of(harbor)
+  patch = sender.patch_for(leaf, Seen.new())
+
+  expect receiver.receive(each(Message.offer(leaf, patch), :finish(leaf, patch))) fails NotALeaf {}
+  expect receiver == new_mirror(1, depth: 2)
+}
+
 test "a mirror meets each of its four peers in any four rounds running" (first_round: u32) {
   id = each(0..5)
   partners = List.filled_by(4, round => partner(id, 5, Int(first_round) + round))

@@ -61,9 +61,10 @@ pub spec fn Mirror.has_applied(self, earlier: Mirror, patched: Branch, patch: Pa
   }
 }
 
-// A patch only makes sense to a mirror that has seen all the versions that it leaves out.
+// A patch only makes sense to a mirror that has such a leaf, and has seen all the versions that it
+// leaves out.
 pub spec fn Mirror.can_apply(self, leaf: Branch, patch: Patch) -> Bool {
-  every stamp in patch.kept { @has_seen(leaf, stamp) }
+  leaf.level == @policy.depth and every stamp in patch.kept { @has_seen(leaf, stamp) }
 }
 
 pub spec fn Mirror.knows_the_same(self, other: Mirror, leaf: Branch) -> Bool {
@@ -72,6 +73,9 @@ pub spec fn Mirror.knows_the_same(self, other: Mirror, leaf: Branch) -> Bool {
       and @held(leaf, stamp) == other.held(leaf, stamp)
   }
 }
+
+// The patch is for a branch that isn't a leaf here, so its sender's tree has another depth.
+pub type NotALeaf {}
 
 // Returns the replies for the message's sender. It only fails if it's given a patch that was meant
 // for another mirror.
@@ -140,6 +144,7 @@ fn Mirror.apply(edit self, leaf: Branch, patch: Patch) {
     every other: Branch { @knows_the_same(old self, other) }
   }
 
+  if leaf.level != @policy.depth { fail NotALeaf {} }
   edit bucket = @buckets.get_or_insert(leaf, Bucket.new())
   bucket.apply(patch)
   @index.update(leaf, bucket)
