@@ -35,6 +35,13 @@ pub fn Bucket.has_retired(self, stamp: Stamp) -> Bool {
   @seen.has(stamp) and not @versions.has(stamp)
 }
 
+// Says whether the two have seen the same stamps, and hold the same ones.
+pub spec fn Bucket.has_same_stamps(self, other: Bucket) -> Bool {
+  every stamp: Stamp {
+    @seen.has(stamp) == other.seen.has(stamp) and @versions.has(stamp) == other.versions.has(stamp)
+  }
+}
+
 // Stores a new version in place of all those that the bucket holds of its tile.
 pub fn Bucket.write(edit self, author: MirrorId, version: Version) -> Stamp {
   claim result.author == author and not (old @seen).has(result)

@@ -4,8 +4,10 @@
 import sha256
 import splitmix
 import ./buckets { Bucket }
-import ./stamps { Stamp }
+import ./stamps { MirrorId, Stamp }
 import ./tiles { Tile }
+
+part proofs/digests
 
 // A number of levels below the root. Each uses a hex digit of a 60-bit hash.
 pub type Depth = Int where 0 <= it <= 15
@@ -39,7 +41,22 @@ pub fn Branch.parent(self) -> Branch? {
   if @level == 0 { none } else { Branch { level: @level - 1, prefix: @prefix / 16 } }
 }
 
+// The branch at some level on the way from the root to this one.
+pub spec fn Branch.ancestor(self, level: Int) -> Branch {
+  require 0 <= level <= @level
+  decreases @level - level
+  claim result.level == level
+
+  if level == @level { self } else { @ancestor(level + 1).parent() else root }
+}
+
+pub spec fn Branch.covers(self, leaf: Branch) -> Bool {
+  @level <= leaf.level and leaf.ancestor(@level) == self
+}
+
 pub fn leaf_of(tile: Tile, depth: Depth) -> Branch {
+  claim result.level == depth
+
   hash = Int(splitmix.mix(u64(tile.number())) >> 4)
   Branch { level: depth, prefix: hash >> (60 - 4 * depth) }
 }

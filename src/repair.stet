@@ -43,6 +43,69 @@ pub fn Mirror.digest(self, branch: Branch) -> Digest {
   Digest { branch, fingerprint: @index.tree.fingerprint(branch) }
 }
 
+// The one thing that's assumed of SHA-256: that these two mirrors haven't hit on a collision on the
+// way to this leaf.
+pub spec fn Mirror.has_no_collision(self, other: Mirror, leaf: Branch) -> Bool {
+  every level in 0..=leaf.level {
+    not digests.collide_at(
+      @index.tree,
+      @buckets,
+      other.index.tree,
+      other.buckets,
+      leaf.ancestor(level),
+    )
+  }
+}
+
+// Says whether the two have seen the same stamps in a leaf, and hold the same ones.
+pub spec fn Mirror.has_same_stamps(self, other: Mirror, leaf: Branch) -> Bool {
+  every stamp: Stamp {
+    @has_seen(leaf, stamp) == other.has_seen(leaf, stamp)
+      and (@held(leaf, stamp) is none) == (other.held(leaf, stamp) is none)
+  }
+}
+
+// If two mirrors differ in a leaf, their fingerprints differ all the way from the root to it.
+pub proof fn differences_show(first: Mirror, second: Mirror, leaf: Branch) {
+  require leaf.level == first.policy.depth, leaf.level == second.policy.depth
+  require first.has_no_collision(second, leaf), not first.has_same_stamps(second, leaf)
+
+  claim every level in 0..=leaf.level {
+    first.digest(leaf.ancestor(level)) != second.digest(leaf.ancestor(level))
+  } by {
+    if first.digest(leaf.ancestor(level)) == second.digest(leaf.ancestor(level)) {
+      digests.a_match_hides_nothing(
+        first.index.tree, first.buckets, second.index.tree, second.buckets, leaf, level,
+      )
+    }
+  }
+}
+
+// If they differ in no leaf under a branch, its fingerprints agree, in whatever order they heard of
+// the writes.
+pub proof fn only_differences_show(first: Mirror, second: Mirror, branch: Branch) {
+  require branch.level <= first.policy.depth, first.policy.depth == second.policy.depth
+  require every leaf: Branch {
+    if branch.covers(leaf) { first.has_same_stamps(second, leaf) }
+  }
+
+  claim first.digest(branch) == second.digest(branch)
+
+  prove every leaf: Branch {
+    if branch.covers(leaf) {
+      digests.have_same_stamps(first.buckets.get(leaf), second.buckets.get(leaf))
+    }
+  } by {
+    prove first.has_same_stamps(second, leaf)
+    if first.buckets.get(leaf) is some(bucket) { bucket.seen.is_empty_without_stamps() }
+    if second.buckets.get(leaf) is some(bucket) { bucket.seen.is_empty_without_stamps() }
+  }
+
+  digests.a_mismatch_has_a_cause(
+    first.index.tree, first.buckets, second.index.tree, second.buckets, branch,
+  )
+}
+
 pub fn Mirror.begin_repair(self) -> Message { :compare([@digest(digests.root)]) }
 
 // Says whether this is the earlier mirror after it has learned all that a patch's sender knew of

@@ -49,3 +49,19 @@ pub fn Seen.add_all(edit self, other: Seen) {
     if serial > @latest_of(author) { @latest[author] = serial }
   }
 }
+
+// There's only one way to store a given set of stamps.
+pub proof fn Seen.is_set_by_its_stamps(self, other: Seen) {
+  require every stamp: Stamp { @has(stamp) == other.has(stamp) }
+
+  claim every id: MirrorId { @latest.get(id) == other.latest.get(id) } by {
+    if @latest.get(id) is some(serial) { prove other.has(Stamp { author: id, serial }) }
+    if other.latest.get(id) is some(serial) { prove @has(Stamp { author: id, serial }) }
+  }
+}
+
+pub proof fn Seen.is_empty_without_stamps(self) {
+  claim @latest.is_empty() == every stamp: Stamp { not @has(stamp) }
+
+  prove every author, serial in @latest { @has(Stamp { author, serial }) }
+}
