@@ -155,7 +155,7 @@ pub type Patch {
   pub readonly news: Map<Stamp, Version>,  // The sender holds these, and the peer hadn't.
 }
   claim every stamp in @kept { @seen.has(stamp) }
-  claim every stamp, _ in @news { @seen.has(stamp) }
+  claim every stamp, _ in @news { @seen.has(stamp) and not @kept.has(stamp) }
 
 pub fn Patch.holds(self, stamp: Stamp) -> Bool { @kept.has(stamp) or @news.has(stamp) }
 
@@ -229,7 +229,32 @@ pub fn Bucket.apply(edit self, patch: Patch) {
   @seen.add_all(patch.seen)
 }
 
+// Says whether this bucket has seen and holds just what the patch's sender did.
+pub spec fn Bucket.is_level_with(self, patch: Patch) -> Bool {
+  every stamp: Stamp {
+    @seen.has(stamp) == patch.seen.has(stamp) and @versions.has(stamp) == patch.holds(stamp)
+  }
+}
+
 // After the patch has been applied, says whether its sender still has something to learn from here.
 pub fn Bucket.is_ahead_of(self, patch: Patch) -> Bool {
+  proved require every stamp, _ in @versions { not patch.has_retired(stamp) }
+
+  claim result == not @is_level_with(patch)
+
+  // If both have seen the same, all that's held here is in the patch, so counting is enough.
+  spec ours = @versions.entry_list().map(entry => entry.key)
+  spec theirs = patch.kept.keys() + patch.news.entry_list().map(entry => entry.key)
+  prove every stamp: Stamp { ours.has(stamp) == @versions.has(stamp) }
+  prove every stamp: Stamp { theirs.has(stamp) == patch.holds(stamp) }
+  prove if @seen == patch.seen and ours.size >= theirs.size { @is_level_with(patch) } by {
+    pigeonhole(ours, stamp => stamp, theirs)
+  }
+
+  prove if @is_level_with(patch) { @seen == patch.seen and ours.size >= theirs.size } by {
+    @seen.is_set_by_its_stamps(patch.seen)
+    pigeonhole(theirs, stamp => stamp, ours)
+  }
+
   @seen != patch.seen or @versions.size < patch.kept.size + patch.news.size
 }

@@ -106,7 +106,11 @@ pub proof fn only_differences_show(first: Mirror, second: Mirror, branch: Branch
   )
 }
 
-pub fn Mirror.begin_repair(self) -> Message { :compare([@digest(digests.root)]) }
+pub fn Mirror.begin_repair(self) -> Message {
+  claim result is :compare([only]) and only == @digest(digests.root)
+
+  :compare([@digest(digests.root)])
+}
 
 // Says whether this is the earlier mirror after it has learned all that a patch's sender knew of
 // one leaf. All else is as it was.
@@ -137,6 +141,61 @@ pub spec fn Mirror.knows_the_same(self, other: Mirror, leaf: Branch) -> Bool {
   }
 }
 
+// Says whether a message goes one step into a branch: to its children's fingerprints, or at a leaf,
+// to what this mirror has seen there.
+pub spec fn Mirror.is_descent(self, message: Message, branch: Branch) -> Bool {
+  if branch.level < @policy.depth {
+    message is :compare(ours)
+      and ours.size == 16
+      and every digit, digest in ours { digest == @digest(branch.child(digit)) }
+  } else {
+    message is :ask(leaf, seen)
+      and leaf == branch
+      and every stamp: Stamp { seen.has(stamp) == @has_seen(leaf, stamp) }
+  }
+}
+
+// Says whether there's one descent for each of their fingerprints that isn't ours, and no more.
+pub spec fn Mirror.are_descents(self, replies: [Message], theirs: [Digest]) -> Bool {
+  disputed = theirs.filter(digest => digest != @digest(digest.branch))
+  replies.size == disputed.size
+    and every at, reply in replies { @is_descent(reply, disputed[at].branch) }
+}
+
+// Says whether a patch tells all that this mirror knows of a leaf, and carries just the versions
+// that the peer hasn't seen.
+pub spec fn Mirror.is_patch_for(self, patch: Patch, leaf: Branch, peer: Seen) -> Bool {
+  every stamp: Stamp {
+    patch.seen.has(stamp) == @has_seen(leaf, stamp)
+      and patch.kept.has(stamp) == (peer.has(stamp) and @held(leaf, stamp) is not none)
+      and patch.news.get(stamp) == if peer.has(stamp) { none } else { @held(leaf, stamp) }
+  }
+}
+
+pub spec fn Mirror.is_level_with(self, leaf: Branch, patch: Patch) -> Bool {
+  every stamp: Stamp {
+    @has_seen(leaf, stamp) == patch.seen.has(stamp)
+      and (@held(leaf, stamp) is not none) == patch.holds(stamp)
+  }
+}
+
+// Says whether these are the replies that a message calls for, once it has been taken in.
+pub spec fn Mirror.are_replies(self, replies: [Message], message: Message) -> Bool {
+  match message {
+    :compare(theirs) => @are_descents(replies, theirs)
+    :ask(asked, seen) =>
+      replies is [:offer(leaf, patch)] and leaf == asked and @is_patch_for(patch, leaf, seen)
+    :offer(offered, theirs) => if @is_level_with(offered, theirs) {
+      replies.is_empty()
+    } else {
+      replies is [:finish(leaf, patch)]
+        and leaf == offered
+        and @is_patch_for(patch, leaf, theirs.seen)
+    }
+    :finish(_, _) => replies.is_empty()
+  }
+}
+
 // The patch is for a branch that isn't a leaf here, so its sender's tree has another depth.
 pub type NotALeaf {}
 
@@ -162,6 +221,9 @@ pub fn Mirror.receive(edit self, message: Message) -> List<Message> {
     }
   }
 
+  // Every difference is followed up, and only differences travel.
+  claim if succeeds { @are_replies(result, message) }
+
   match message {
     :compare(theirs) => @compare(theirs)
     :ask(leaf, seen) => [:offer(leaf, @patch_for(leaf, seen))]
@@ -181,10 +243,14 @@ pub fn Mirror.receive(edit self, message: Message) -> List<Message> {
 }
 
 fn Mirror.compare(self, theirs: [Digest]) -> List<Message> {
+  claim @are_descents(result, theirs)
+
   theirs.filter(digest => digest != @digest(digest.branch)).map(digest => @descend(digest.branch))
 }
 
 fn Mirror.descend(self, branch: Branch) -> Message {
+  claim @is_descent(result, branch)
+
   if branch.level < @policy.depth {
     :compare(branch.children().map(child => @digest(child)))
   } else {
@@ -193,6 +259,8 @@ fn Mirror.descend(self, branch: Branch) -> Message {
 }
 
 fn Mirror.patch_for(self, leaf: Branch, peer: Seen) -> Patch {
+  claim @is_patch_for(result, leaf, peer)
+
   if @buckets.get(leaf) is some(bucket) {
     bucket.patch_for(peer)
   } else {
