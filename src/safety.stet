@@ -1,116 +1,192 @@
-// A proof about the whole cluster. The program doesn't run this module.
+// A proof about the whole cluster. The program doesn't run this module, but it does run the Mirror
+// and the messages that are used here.
 //
-// It follows one range of tiles on any number of mirrors, using the real Bucket. Its methods are
-// all that can happen to those buckets, and its claims hold after any sequence of them. A patch is
-// never taken off the network, so it may arrive at any mirror, any number of times, at any later
-// moment or never. A crashed mirror is one that takes no steps for a while.
-import ./buckets { Bucket, Patch, Version }
+// A World has any number of mirrors. Its methods are all that can happen to them, and its claims
+// hold after any sequence of those. A message is never taken off the network, so it may arrive at
+// any mirror, any number of times, at any later moment or never. A crashed mirror is one that takes
+// no steps until it restarts, and each step may have any time on its clock.
+//
+// The mirrors work on the whole map, and the claims follow one leaf of it, which may be any.
+import ./buckets { Version }
+import ./digests { Branch }
+import ./mirrors { Message, Mirror, Policy }
 import ./stamps { MirrorId, Stamp }
 
+// What publishers and clocks have done in the leaf.
+pub data History {
+  leaf: Branch,
+  written: Map<Stamp, Version> = Map(),  // Every write so far.
+  released: Set<Stamp> = Set(),          // What publishers have overwritten, and purged markers.
+}
+
+// Nobody hears of a write before it's made. Nobody holds it other than exactly as it was written,
+// or takes it to be gone unless it was released.
+spec fn History.bears_out(self, mirror: Mirror) -> Bool {
+  every stamp: Stamp {
+    if mirror.has_seen(@leaf, stamp) {
+      @written.has(stamp)
+        and if mirror.held(@leaf, stamp) is some(held) {
+          @written.get(stamp) == held
+        } else {
+          @released.has(stamp)
+        }
+    }
+  }
+}
+
+// The same goes for what a message says.
+spec fn History.bears_out_message(self, message: Message) -> Bool {
+  if message is :offer(leaf, patch) | :finish(leaf, patch) and leaf == @leaf {
+    every stamp: Stamp {
+      if patch.seen.has(stamp) {
+        @written.has(stamp)
+          and (patch.holds(stamp) or @released.has(stamp))
+          and if patch.news.get(stamp) is some(sent) { @written.get(stamp) == sent }
+      }
+    }
+  }
+}
+
 pub type World {
-  pub readonly mirrors: List<Bucket>,
-  pub readonly network: List<Patch>,
-  pub readonly written: Map<Stamp, Version>,  // Every write so far.
-  pub readonly released: Set<Stamp>,  // What publishers have overwritten, and purged markers.
+  pub readonly mirrors: List<Mirror>,
+  pub readonly network: List<Message>,
+  pub readonly history: History,
 }
-  // A mirror only ever holds what was written, exactly as it was written.
-  claim every bucket in @mirrors { are_genuine(bucket.versions, @written) }
-  claim every patch in @network { are_genuine(patch.news, @written) }
+  claim every id, mirror in @mirrors {
+    mirror.id == id and mirror.policy.depth == @history.leaf.level
+  }
+  claim every mirror in @mirrors { @history.bears_out(mirror) }
+  claim every message in @network { @history.bears_out_message(message) }
 
-  // Nobody takes a version to be gone unless it was released.
-  claim every bucket in @mirrors {
-    every stamp: Stamp {
-      if bucket.has_retired(stamp) { @released.has(stamp) }
-    }
+  // A write's author always knows of it, and it's in the leaf where readers will look.
+  claim every stamp, version in @history.written {
+    stamp.author < @mirrors.size
+      and @mirrors[stamp.author].has_seen(@history.leaf, stamp)
+      and digests.leaf_of(version.tile, @history.leaf.level) == @history.leaf
   }
-  claim every patch in @network {
-    every stamp: Stamp {
-      if patch.has_retired(stamp) { @released.has(stamp) }
-    }
-  }
-
-  // Nobody hears of a write before it's made, and its author always knows of it.
-  claim every bucket in @mirrors {
-    every stamp: Stamp {
-      if bucket.seen.has(stamp) { @written.has(stamp) }
-    }
-  }
-  claim every patch in @network {
-    every stamp: Stamp {
-      if patch.seen.has(stamp) { @written.has(stamp) }
-    }
-  }
-  claim every stamp, _ in @written {
-    stamp.author < @mirrors.size and @mirrors[stamp.author].seen.has(stamp)
-  }
-
-spec fn are_genuine(versions: Map<Stamp, Version>, written: Map<Stamp, Version>) -> Bool {
-  every stamp, version in versions { written.get(stamp) == version }
-}
 
 // No new tile is lost: until it's released, its author holds it, and so does anyone who hears of
-// it.
-pub proof fn nothing_is_lost(world: World, stamp: Stamp) {
-  require world.written.has(stamp), not world.released.has(stamp)
+// it. Their readers get an image of that tile, which is this one unless it has a rival.
+pub proof fn nothing_is_lost(world: World, stamp: Stamp, id: MirrorId) {
+  spec leaf = world.history.leaf
 
-  claim world.mirrors[stamp.author].versions.get(stamp) == world.written.get(stamp)
-  claim every bucket in world.mirrors {
-    if bucket.seen.has(stamp) { bucket.versions.get(stamp) == world.written.get(stamp) }
+  require world.history.written.has(stamp), not world.history.released.has(stamp)
+  require id < world.mirrors.size, id == stamp.author or world.mirrors[id].has_seen(leaf, stamp)
+
+  spec version = world.history.written[stamp]
+  claim world.mirrors[id].held(leaf, stamp) == version
+  claim if version.content is :image(_) {
+    world.mirrors[id].look_up(version.tile) is some(:image(_))
   }
 }
 
-pub fn World.new(size: Size) -> World {
-  World { mirrors: List.filled(size, Bucket.new()), network: [], written: Map(), released: Set() }
+pub fn World.new(size: Size, policy: Policy, leaf: Branch) -> World {
+  require leaf.level == policy.depth
+
+  World {
+    mirrors: List.filled_by(size, id => Mirror.start(id, policy, Map())),
+    network: [],
+    history: History { leaf },
+  }
 }
 
-// A publisher updates or withdraws a tile.
-pub fn World.write(edit self, id: MirrorId, version: Version) -> Stamp {
+// A publisher updates or withdraws a tile. Returns none if a withdrawal is refused.
+pub fn World.write(edit self, id: MirrorId, version: Version) -> Stamp? {
   require id < @mirrors.size
 
   // No stamp is used twice, so a new tile can't be mistaken for a withdrawn one.
-  claim not (old @written).has(result)
+  claim if result is some(stamp) and (old @mirrors)[id].leaf_of(version.tile) == @history.leaf {
+    not (old @history).written.has(stamp)
+  }
 
-  overwritten = @mirrors[id].versions.filter((_, held) => held.tile == version.tile).keys()
-  stamp = @mirrors[id].write(id, version)
-  @written[stamp] = version
-  @released.extend(overwritten)
+  overwritten = @stamps_where(id, held => held.tile == version.tile)
+  stamp = try carry_out(edit @mirrors[id], version)
+  if @mirrors[id].leaf_of(version.tile) == @history.leaf {
+    prove not @history.written.has(stamp)
+    @history.written[stamp] = version
+    @history.released.add_all(overwritten)
+    prove @history.bears_out(@mirrors[id])
+    prove every other in 0..@mirrors.size { @history.bears_out(@mirrors[other]) } by {
+      prove (old @history).bears_out((old @mirrors)[other])
+    }
+  } else {
+    prove @mirrors[id].knows_the_same((old @mirrors)[id], @history.leaf)
+    prove @history.bears_out(@mirrors[id])
+  }
+
   stamp
 }
 
-// The cutoff is arbitrary, so nothing here depends on clocks or on how long markers last.
-pub fn World.purge(edit self, id: MirrorId, cutoff: Moment) {
-  require id < @mirrors.size
+fn carry_out(edit mirror: Mirror, version: Version) -> Stamp? {
+  claim mirror.id == old mirror.id and mirror.policy == old mirror.policy
+  claim if result is some(stamp) {
+    mirror.has_written(old mirror, version, stamp)
+  } else {
+    identical(mirror, old mirror)
+  }
 
-  markers = @mirrors[id].versions
-    .filter((_, held) => held.content is :marker and held.written_at <= cutoff)
-    .keys()
-  @mirrors[id].purge(cutoff)
-  @released.extend(markers)
+  match version.content {
+    :image(image) => mirror.publish(version.tile, image, version.written_at)
+    :marker => mirror.withdraw(version.tile, version.written_at)
+  }
 }
 
-pub fn World.send(edit self, from: MirrorId, to: MirrorId) {
-  require from < @mirrors.size, to < @mirrors.size
+fn World.stamps_where(self, id: MirrorId, is_wanted: fn(Version) -> Bool) -> Set<Stamp> {
+  claim every stamp: Stamp {
+    result.has(stamp) == (@mirrors[id].held(@history.leaf, stamp) is some(held) and is_wanted(held))
+  }
 
-  @network.push(@mirrors[from].patch_for(@mirrors[to].seen))
+  bucket = @mirrors[id].buckets.get(@history.leaf) else return Set()
+  Set.of(bucket.versions.filter((_, held) => is_wanted(held)).keys())
+}
+
+pub fn World.purge(edit self, id: MirrorId, now: Moment) {
+  require id < @mirrors.size
+
+  cutoff = now - @mirrors[id].policy.marker_life
+  markers = @stamps_where(id, held => held.content is :marker and held.written_at <= cutoff)
+  _ = @mirrors[id].purge(now)
+  @history.released.add_all(markers)
+}
+
+// A mirror may come back with another life for its markers.
+pub fn World.restart(edit self, id: MirrorId, marker_life: Duration) {
+  require id < @mirrors.size
+
+  @mirrors[id] =
+    Mirror.start(id, Policy { ..@mirrors[id].policy, marker_life }, @mirrors[id].buckets)
+}
+
+pub fn World.begin_repair(edit self, id: MirrorId) {
+  require id < @mirrors.size
+
+  @network.push(@mirrors[id].begin_repair())
 }
 
 pub fn World.deliver(edit self, position: Size, to: MirrorId) {
   require position < @network.size, to < @mirrors.size
 
-  @mirrors[to].apply(@network[position]) catch _ {}  // A patch that's refused changes nothing.
+  replies = @hand_over(@network[position], to) catch _ { return }
+  @network.append(replies)
 }
 
-// One patch each way, with nothing in between, leaves two mirrors with the same versions.
-pub fn World.exchange(edit self, first: MirrorId, second: MirrorId) {
-  require first < @mirrors.size, second < @mirrors.size
+fn World.hand_over(edit self, message: Message, to: MirrorId) -> List<Message> {
+  proved require to < @mirrors.size and @history.bears_out_message(message)
 
-  claim succeeds
-  claim every stamp: Stamp {
-    @mirrors[first].versions.get(stamp) == @mirrors[second].versions.get(stamp)
+  claim if succeeds {
+    every reply in result { @history.bears_out_message(reply) }
   }
 
-  there = @mirrors[first].patch_for(@mirrors[second].seen)
-  @mirrors[second].apply(there)
-  back = @mirrors[second].patch_for(@mirrors[first].seen)
-  @mirrors[first].apply(back)
+  @mirrors[to].receive(message)
+}
+
+// An ask and the replies to it, with nothing in between, leave two mirrors with the same versions.
+pub fn World.exchange(edit self, asker: MirrorId, other: MirrorId, ask: Message) {
+  proved require asker < @mirrors.size and other < @mirrors.size and asker != other
+  proved require @mirrors[asker].is_descent(ask, @history.leaf)
+
+  claim succeeds and @mirrors[asker].knows_the_same(@mirrors[other], @history.leaf)
+
+  [offer] = @hand_over(ask, other) else panic("an ask gets one offer")
+  if @hand_over(offer, asker) is [finish] { _ = @hand_over(finish, other) }
 }
