@@ -12,11 +12,15 @@ import ./digests { Branch }
 import ./mirrors { Message, Mirror, Policy }
 import ./stamps { MirrorId, Stamp }
 
+// The later write replaced or withdrew the earlier one.
+pub data Overwrite { earlier: Stamp, later: Stamp }
+
 // What publishers and clocks have done in the leaf.
 pub data History {
   leaf: Branch,
   written: Map<Stamp, Version> = Map(),  // Every write so far.
   released: Set<Stamp> = Set(),          // What publishers have overwritten, and purged markers.
+  overwrites: Set<Overwrite> = Set(),
 }
 
 // Nobody hears of a write before it's made. Nobody holds it other than exactly as it was written,
@@ -47,6 +51,23 @@ spec fn History.bears_out_message(self, message: Message) -> Bool {
   }
 }
 
+// Whoever has heard of a write knows that all it overwrote is gone.
+spec fn History.is_heeded_by(self, mirror: Mirror) -> Bool {
+  every overwrite in @overwrites {
+    if mirror.has_seen(@leaf, overwrite.later) {
+      mirror.has_seen(@leaf, overwrite.earlier) and mirror.held(@leaf, overwrite.earlier) is none
+    }
+  }
+}
+
+spec fn History.is_heeded_in(self, message: Message) -> Bool {
+  if message is :offer(leaf, patch) | :finish(leaf, patch) and leaf == @leaf {
+    every overwrite in @overwrites {
+      if patch.seen.has(overwrite.later) { patch.has_retired(overwrite.earlier) }
+    }
+  }
+}
+
 pub type World {
   pub readonly mirrors: List<Mirror>,
   pub readonly network: List<Message>,
@@ -57,6 +78,20 @@ pub type World {
   }
   claim every mirror in @mirrors { @history.bears_out(mirror) }
   claim every message in @network { @history.bears_out_message(message) }
+  claim every mirror in @mirrors { @history.is_heeded_by(mirror) }
+  claim every message in @network { @history.is_heeded_in(message) }
+  claim every overwrite in @history.overwrites { @history.written.has(overwrite.later) }
+
+  // No mirror forgets that it has heard of a write, even in a restart.
+  claim every method {
+    @mirrors.size == old @mirrors.size
+      and @history.leaf == old @history.leaf
+      and every id, before in old @mirrors {
+        every stamp: Stamp {
+          if before.has_seen(@history.leaf, stamp) { @mirrors[id].has_seen(@history.leaf, stamp) }
+        }
+      }
+  }
 
   // A write's author always knows of it, and it's in the leaf where readers will look.
   claim every stamp, version in @history.written {
@@ -78,6 +113,17 @@ pub proof fn nothing_is_lost(world: World, stamp: Stamp, id: MirrorId) {
   claim if version.content is :image(_) {
     world.mirrors[id].look_up(version.tile) is some(:image(_))
   }
+}
+
+// A withdrawn tile never comes back: a mirror that has ever heard of the withdrawal doesn't hold
+// the image, whether or not it ever held the marker, and whether or not anyone still does.
+pub proof fn nothing_comes_back(world: World, overwrite: Overwrite, id: MirrorId) {
+  spec leaf = world.history.leaf
+
+  require world.history.overwrites.has(overwrite)
+  require id < world.mirrors.size, world.mirrors[id].has_seen(leaf, overwrite.later)
+
+  claim world.mirrors[id].held(leaf, overwrite.earlier) is none
 }
 
 pub fn World.new(size: Size, policy: Policy, leaf: Branch) -> World {
@@ -105,7 +151,14 @@ pub fn World.write(edit self, id: MirrorId, version: Version) -> Stamp? {
     prove not @history.written.has(stamp)
     @history.written[stamp] = version
     @history.released.add_all(overwritten)
+    note_overwrites(edit @history.overwrites, overwritten, stamp)
+    prove @history.is_heeded_by(@mirrors[id])
     prove @history.bears_out(@mirrors[id])
+    prove every other in 0..@mirrors.size { @history.is_heeded_by(@mirrors[other]) } by {
+      prove (old @history).bears_out((old @mirrors)[other])
+      prove (old @history).is_heeded_by((old @mirrors)[other])
+    }
+
     prove every other in 0..@mirrors.size { @history.bears_out(@mirrors[other]) } by {
       prove (old @history).bears_out((old @mirrors)[other])
     }
@@ -115,6 +168,25 @@ pub fn World.write(edit self, id: MirrorId, version: Version) -> Stamp? {
   }
 
   stamp
+}
+
+fn note_overwrites(edit overwrites: Set<Overwrite>, overwritten: Set<Stamp>, later: Stamp) {
+  claim every noted: Overwrite {
+    overwrites.has(noted)
+      == ((old overwrites).has(noted) or (noted.later == later and overwritten.has(noted.earlier)))
+  }
+
+  for earlier in overwritten {
+    invariant every noted: Overwrite {
+      overwrites.has(noted)
+        == ((old overwrites).has(noted)
+          or (noted.later == later
+            and overwritten.has(noted.earlier)
+            and not _rest.has(noted.earlier)))
+    }
+
+    overwrites.add(Overwrite { earlier, later })
+  }
 }
 
 fn carry_out(edit mirror: Mirror, version: Version) -> Stamp? {
@@ -171,10 +243,14 @@ pub fn World.deliver(edit self, position: Size, to: MirrorId) {
 }
 
 fn World.hand_over(edit self, message: Message, to: MirrorId) -> List<Message> {
-  proved require to < @mirrors.size and @history.bears_out_message(message)
+  proved require to < @mirrors.size
+    and @history.bears_out_message(message)
+    and @history.is_heeded_in(message)
 
   claim if succeeds {
-    every reply in result { @history.bears_out_message(reply) }
+    every reply in result {
+      @history.bears_out_message(reply) and @history.is_heeded_in(reply)
+    }
   }
 
   @mirrors[to].receive(message)
