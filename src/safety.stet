@@ -11,6 +11,7 @@ import ./buckets { Version }
 import ./digests { Branch }
 import ./mirrors { Message, Mirror, Policy }
 import ./stamps { MirrorId, Stamp }
+import ./tiles { Tile }
 
 // The later write replaced or withdrew the earlier one.
 pub data Overwrite { earlier: Stamp, later: Stamp }
@@ -265,4 +266,93 @@ pub fn World.exchange(edit self, asker: MirrorId, other: MirrorId, ask: Message)
 
   [offer] = @hand_over(ask, other) else panic("an ask gets one offer")
   if @hand_over(offer, asker) is [finish] { _ = @hand_over(finish, other) }
+}
+
+// A repair finds the leaf if the two mirrors differ there, and leaves them with the same versions
+// and showing the same tiles. This follows the messages that lead to the leaf, with none lost and
+// nothing in between.
+pub fn World.repair(edit self, first: MirrorId, second: MirrorId) {
+  proved require first < @mirrors.size and second < @mirrors.size and first != second
+  proved require @mirrors[first].has_no_collision(@mirrors[second], @history.leaf)
+
+  claim succeeds and @mirrors[first].knows_the_same(@mirrors[second], @history.leaf)
+  claim every tile: Tile {
+    if @mirrors[first].leaf_of(tile) == @history.leaf {
+      @mirrors[first].look_up(tile) == @mirrors[second].look_up(tile)
+    }
+  } by {
+    mirrors.same_versions_show_the_same(@mirrors[first], @mirrors[second], tile)
+  }
+
+  if find_leaf(@mirrors[first], @mirrors[second], @history.leaf) is some((asker, ask)) {
+    @exchange(asker, if asker == first { second } else { first }, ask)
+  }
+}
+
+// Descends from the root. Returns the ask for the leaf and who sends it, or none if the repair
+// stops short.
+fn find_leaf(first: Mirror, second: Mirror, leaf: Branch) -> (MirrorId, Message)? {
+  proved require first.policy.depth == leaf.level and second.policy.depth == leaf.level
+  proved require first.has_no_collision(second, leaf)
+
+  claim succeeds
+    and if result is some((asker, ask)) {
+      (asker == first.id and first.is_descent(ask, leaf))
+        or (asker == second.id and second.is_descent(ask, leaf))
+    } else {
+      first.has_same_stamps(second, leaf)
+    }
+
+  var message = first.begin_repair(), is_from_first = true
+  for level in 0..leaf.level + 1 {
+    spec sender = if is_from_first { first } else { second }
+
+    invariant if level == 0 {
+      message is :compare([only]) and only == sender.digest(digests.root)
+    } else {
+      sender.is_descent(message, leaf.ancestor(level - 1))
+    }
+
+    branch = ancestor_of(leaf, level)
+    proof if not first.has_same_stamps(second, leaf) {
+      mirrors.differences_show(first, second, leaf)
+    }
+
+    prove if level > 0 { branch == leaf.ancestor(level - 1).child(branch.prefix % 16) }
+    prove message is :compare(theirs) and theirs[branch.prefix % 16] == sender.digest(branch)
+    message = try reply_about(if is_from_first { second } else { first }, message, branch)
+    is_from_first = not is_from_first
+  }
+
+  (if is_from_first { first.id } else { second.id }, message)
+}
+
+// Hands a compare to a mirror, and picks out the reply that descends into one branch.
+fn reply_about(mirror: Mirror, message: Message, branch: Branch) -> Message? {
+  proved require message is :compare(_)
+
+  claim succeeds
+    and if result is some(reply) {
+      mirror.is_descent(reply, branch)
+    } else {
+      message is :compare(theirs) and every digest in theirs {
+        if digest.branch == branch { digest == mirror.digest(branch) }
+      }
+    }
+
+  var receiver = copy mirror  // A compare changes nothing, but receive has to be free to.
+  replies = receiver.receive(message)
+  replies.first_where(reply => match reply {
+    :compare([digest, ..]) => digest.branch.parent() == branch
+    :ask(leaf, _) => leaf == branch
+    else => false
+  })
+}
+
+fn ancestor_of(leaf: Branch, level: Int) -> Branch {
+  require 0 <= level <= leaf.level
+  decreases leaf.level - level
+  claim result == leaf.ancestor(level)
+
+  if level == leaf.level { leaf } else { ancestor_of(leaf, level + 1).parent() else digests.root }
 }
