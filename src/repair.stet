@@ -289,3 +289,17 @@ pub fn partner(id: MirrorId, mirror_count: Size, round: Size) -> MirrorId {
 
   (id + 1 + round % (mirror_count - 1)) % mirror_count
 }
+
+// From any round on, a mirror begins a repair with each of its peers within one round for each.
+pub proof fn every_peer_has_a_turn(id: MirrorId, peer: MirrorId, mirror_count: Size, start: Size) {
+  require id < mirror_count, peer < mirror_count, id != peer, start + mirror_count <= 1 << 56
+
+  claim any round in start..start + mirror_count - 1 { partner(id, mirror_count, round) == peer }
+
+  peers = mirror_count - 1
+  offset = if peer > id { peer - id - 1 } else { peer + peers - id }
+  cycle = if offset >= start % peers { start / peers } else { start / peers + 1 }
+  round = cycle * peers + offset
+  prove start <= round < start + peers and round % peers == offset
+  prove partner(id, mirror_count, round) == peer
+}
