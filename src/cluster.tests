@@ -42,6 +42,25 @@ test "a marker is purged while a mirror is down, and that mirror's old copy stil
   expect cluster.referee.dropped_without_marker == 1
 }
 
+test "a mirror that's alone purges its marker within a round of when it's due" {
+  var cluster = trio(seed: each(0..4))
+  id = each(0..3)
+  cluster.split([id])
+  cluster.run_for(each(0s, 1s, 1500ms))
+  cluster.publish(id, harbor, "docks".bytes)
+  cluster.withdraw(id, harbor)
+  cluster.run_for(10s)
+  if each(false, true) {
+    cluster.crash(id)
+    cluster.restart(id)
+  }
+
+  cluster.run_for(20s - 1ms)
+  expect cluster.shows(id, harbor) == :marker
+  cluster.run_for(1s)
+  expect cluster.shows(id, harbor) is none
+}
+
 test "nothing crosses a split until it heals" {
   var cluster = trio()
   cluster.split([0, 1])
