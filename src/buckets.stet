@@ -136,7 +136,6 @@ pub fn Bucket.look_up(self, tile: Tile) -> Content? {
     if held.tile == tile { outranks(winner.0, winner.1, stamp, held) }
   }
 
-  prove @is_winner(winner.0)
   winner.1.content
 }
 
@@ -246,7 +245,6 @@ pub fn Bucket.is_ahead_of(self, patch: Patch) -> Bool {
   spec ours = @versions.entry_list().map(entry => entry.key)
   spec theirs = patch.kept.keys() + patch.news.entry_list().map(entry => entry.key)
   prove every stamp: Stamp { ours.has(stamp) == @versions.has(stamp) }
-  prove every stamp: Stamp { theirs.has(stamp) == patch.holds(stamp) }
   prove if @seen == patch.seen and ours.size >= theirs.size { @is_level_with(patch) } by {
     pigeonhole(ours, stamp => stamp, theirs)
   }

@@ -248,12 +248,9 @@ fn hash_children(stored: Fingerprints, parent: Branch) -> Fingerprint {
   for digit, child in parent.children() {
     invariant hash.has_input(joined(stored, parent, digit))
 
-    spec before = hash
     fingerprint = stored.get(child) else blank
     hash.add(fingerprint)
-    proof hash.add_appends_input(before, joined(stored, parent, digit), fingerprint)
   }
 
-  proof hash.digest_matches_spec(joined(stored, parent, 16))
   hash.digest()
 }

@@ -67,12 +67,10 @@ pub fn Mirror.start(id: MirrorId, policy: Policy, saved: Saved) -> Mirror {
 
   var index = Index { tree: Tree.new(policy.depth), oldest_markers: Map() }
   for leaf, bucket in saved {
-    invariant index.tree.depth == policy.depth
     invariant every other: Branch {
       index.describes(other, if _rest.has(other) { none } else { saved.get(other) })
     }
 
-    prove index.describes(leaf, none)
     index.update(leaf, bucket)
   }
 
@@ -194,8 +192,6 @@ pub fn Mirror.has_markers(self) -> Bool {
   prove every leaf, _ in @index.oldest_markers {
     @buckets.get(leaf) is some(bucket)
       and any _, held in bucket.versions { held.content is :marker }
-  } by {
-    prove @index.describes(leaf, @buckets.get(leaf))
   }
 
   not @index.oldest_markers.is_empty()

@@ -96,7 +96,6 @@ pub proof fn only_differences_show(first: Mirror, second: Mirror, branch: Branch
       digests.have_same_stamps(first.buckets.get(leaf), second.buckets.get(leaf))
     }
   } by {
-    prove first.has_same_stamps(second, leaf)
     if first.buckets.get(leaf) is some(bucket) { bucket.seen.is_empty_without_stamps() }
     if second.buckets.get(leaf) is some(bucket) { bucket.seen.is_empty_without_stamps() }
   }
@@ -300,6 +299,8 @@ pub proof fn every_peer_has_a_turn(id: MirrorId, peer: MirrorId, mirror_count: S
   offset = if peer > id { peer - id - 1 } else { peer + peers - id }
   cycle = if offset >= start % peers { start / peers } else { start / peers + 1 }
   round = cycle * peers + offset
+
+  // That's the first round from `start` on that falls at the peer's place in the cycle.
   prove start <= round < start + peers and round % peers == offset
   prove partner(id, mirror_count, round) == peer
 }

@@ -319,7 +319,6 @@ fn find_leaf(first: Mirror, second: Mirror, leaf: Branch) -> (MirrorId, Message)
     }
 
     prove if level > 0 { branch == leaf.ancestor(level - 1).child(branch.prefix % 16) }
-    prove message is :compare(theirs) and theirs[branch.prefix % 16] == sender.digest(branch)
     message = try reply_about(if is_from_first { second } else { first }, message, branch)
     is_from_first = not is_from_first
   }

@@ -40,6 +40,8 @@ pub spec fn have_same_stamps(first: Bucket?, second: Bucket?) -> Bool {
   }
 }
 
+// Equal fingerprints anywhere above a leaf mean that its buckets have the same stamps. Each level
+// has hashed the same bytes on both sides, and those include the next level's fingerprint.
 pub proof fn a_match_hides_nothing(
   first: Tree,
   first_saved: Map<Branch, Bucket>,
@@ -78,6 +80,7 @@ pub proof fn a_match_hides_nothing(
   }
 }
 
+// If all the buckets under a branch have the same stamps, its children match, and so it does too.
 pub proof fn a_mismatch_has_a_cause(
   first: Tree,
   first_saved: Map<Branch, Bucket>,
@@ -137,13 +140,6 @@ proof fn joined_reads_back(
 
   claim (first.get(branch.child(digit)) else blank) == (second.get(branch.child(digit)) else blank)
 
-  last = branch.child(count - 1)
-  same_heads(
-    joined(first, branch, count - 1),
-    first.get(last) else blank,
-    joined(second, branch, count - 1),
-    second.get(last) else blank,
-  )
   if digit < count - 1 { joined_reads_back(first, second, branch, count - 1, digit) }
 }
 
@@ -194,13 +190,6 @@ proof fn reads_back(first: [Stamp], first_rest: [u8], second: [Stamp], second_re
 
   claim first == second and first_rest == second_rest
 
-  same_heads(
-    big_endian_bytes(first.size, 8),
-    first.flat_map(stamp => stamp_bytes(stamp)) + first_rest,
-    big_endian_bytes(second.size, 8),
-    second.flat_map(stamp => stamp_bytes(stamp)) + second_rest,
-  )
-  prove first.size == second.size
   stamps_read_back(first, first_rest, second, second_rest)
 }
 
@@ -219,19 +208,5 @@ proof fn stamps_read_back(first: [Stamp], first_rest: [u8], second: [Stamp], sec
       second[..last],
       stamp_bytes(theirs) + second_rest,
     )
-    same_heads(stamp_bytes(ours), first_rest, stamp_bytes(theirs), second_rest)
-    same_heads(
-      big_endian_bytes(ours.author, 8),
-      big_endian_bytes(ours.serial, 8),
-      big_endian_bytes(theirs.author, 8),
-      big_endian_bytes(theirs.serial, 8),
-    )
-    prove ours == theirs
   }
-}
-
-proof fn same_heads(first: [u8], first_rest: [u8], second: [u8], second_rest: [u8]) {
-  require first.size == second.size, first + first_rest == second + second_rest
-
-  claim first == second and first_rest == second_rest
 }
