@@ -61,6 +61,16 @@ test "a mirror that's alone purges its marker within a round of when it's due" {
   expect cluster.shows(id, harbor) is none
 }
 
+test "an image is sent once, even if every message on the way to it arrives twice" {
+  policy = Policy { depth: 9, marker_life: 30s }
+  var cluster =
+    Cluster.new(["a", "b"], Setup { seed: 1, policy, faults: Faults { repeat: 100 }, skew: 0s })
+  cluster.publish(0, harbor, "docks".bytes)
+  cluster.run_for(5s)
+  expect cluster.shows(1, harbor) == image("docks")
+  expect cluster.network.traffic.images == 1
+}
+
 test "nothing crosses a split until it heals" {
   var cluster = trio()
   cluster.split([0, 1])
