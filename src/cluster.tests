@@ -1,5 +1,7 @@
 import ./buckets { Bucket }
+import ./digests { Depth }
 import ./helpers { airport, harbor, image, version }
+import ./network { Percent }
 
 const stormy = Faults { loss: 20, repeat: 10, delay: 300ms, late: 2, late_by: 1m }
 
@@ -69,6 +71,28 @@ test "an image is sent once, even if every message on the way to it arrives twic
   cluster.run_for(5s)
   expect cluster.shows(1, harbor) == image("docks")
   expect cluster.network.traffic.images == 1
+}
+
+test "however messages are repeated and delayed, one tile's traffic is in step with the depth" (
+  seed: u32,
+  repeat: Percent,
+  delay: u8,
+  depth: Depth,
+) {
+  set_time_limit(120s)
+  faults = Faults { repeat, delay: Int(delay) * 10ms }
+  policy = Policy { depth, marker_life: 30s }
+  var cluster = Cluster.new(["a", "b"], Setup { seed: Int(seed), policy, faults, skew: 0s })
+
+  // A repair takes a compare for each level and the root, an ask, an offer and a finish. Either
+  // mirror may begin one, and a second overlaps two rounds.
+  limit = (depth + 4) * 2 * 2
+  for second in 0..20 {
+    sent = cluster.network.traffic.sent
+    cluster.publish(second % 2, harbor, "image {second}".bytes)
+    cluster.run_for(1s)
+    expect cluster.network.traffic.sent - sent <= limit
+  }
 }
 
 test "nothing crosses a split until it heals" {

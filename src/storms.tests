@@ -72,3 +72,14 @@ test "on a perfect network, each image is sent once to each other mirror" {
   cluster = after(storm, setup_with(each(0..5), Faults {}))
   expect cluster.network.traffic.images == storm.writes * (storm.mirrors - 1)
 }
+
+test "repeats add nothing to what the mirrors send" (seed: u32, repeat: Percent, depth: Few) {
+  set_time_limit(120s)
+  policy = Policy { depth, marker_life: 3s }
+
+  // With no delays, both copies arrive together, so the two runs are otherwise the same.
+  plain = after(small, Setup { ..setup_with(Int(seed), Faults {}), policy }).network.traffic
+  echoed =
+    after(small, Setup { ..setup_with(Int(seed), Faults { repeat }), policy }).network.traffic
+  expect echoed.sent == plain.sent and echoed.images == plain.images
+}
