@@ -23,7 +23,7 @@
 3. **Once the network settles, all mirrors hold the same tiles,** and show the same image for each.
 4. **Every deletion marker is purged in the end,** even while a mirror is away, and stays purged.
 5. **Only differences travel.** Mirrors descend only where fingerprints disagree, and never send an
-   image that the other has said it knows of.
+   image that the other has said it knows of. A repeated message doesn't multiply the traffic.
 
 ## Other rules that a user would notice
 - Withdrawing a tile at a mirror that has no image of it is refused, and leaves no marker.

@@ -5,6 +5,7 @@ import ./buckets { Content, Image, Version }
 import ./digests { Branch }
 import ./mirrors { Message, Mirror, Policy, Saved }
 import ./network { Faults, Network, Packet, Span }
+import ./outboxes { Outbox }
 import ./referee { Referee, Violation }
 import ./stamps { MirrorId, Stamp }
 import ./tiles { Tile }
@@ -19,7 +20,7 @@ pub type Names = List<Text> where it.size >= 2
 
 type State = running(Mirror) | crashed(Saved)
 
-data Node { state: State, clock_at_start: Moment }
+data Node { state: State, clock_at_start: Moment, outbox: Outbox = Outbox.new() }
 
 pub table Refusal     | description: Str {
   down                | "the mirror is down"
@@ -88,6 +89,7 @@ fn Cluster.inspect(edit self, id: MirrorId, leaf: Branch) {
 pub fn Cluster.crash(edit self, id: MirrorId) {
   mirror = @mirror(id) else fail Refusal.down
   @nodes[id].state = :crashed(mirror.buckets)
+  @nodes[id].outbox = Outbox.new()  // It's only kept in memory.
 }
 
 pub fn Cluster.restart(edit self, id: MirrorId) {
@@ -121,6 +123,7 @@ pub fn Cluster.run_for(edit self, span: Duration) {
 
 fn Cluster.take_turn(edit self, id: MirrorId, round: Size) {
   now = @clock(id)
+  @nodes[id].outbox = Outbox.new()
   edit mirror = @mirror(id) else return
   purged = mirror.purge(now)
   message = mirror.begin_repair()
@@ -146,7 +149,11 @@ fn Cluster.deliver(edit self, packet: Packet) {
 
   referee.inspect_replies(mirror, packet.message, replies)
   if packet.message is :offer(leaf, _) | :finish(leaf, _) { @inspect(packet.to, leaf) }
-  for message in take replies { @send(Packet { from: packet.to, to: packet.from, message }) }
+  for message in take replies {
+    if @nodes[packet.to].outbox.admit(packet.from, message) {
+      @send(Packet { from: packet.to, to: packet.from, message })
+    }
+  }
 }
 
 fn Cluster.send(edit self, packet: Packet) {
@@ -191,8 +198,9 @@ pub fn Cluster.finish(edit self) -> Duration {
 }
 
 fn Cluster.run_calmly_until(edit self, is_done: fn(Cluster) -> Bool) -> Duration {
-  // Once the last delayed message has landed and the last marker has expired, each mirror meets all
-  // of the others in fewer rounds than there are mirrors.
+  // Once the last delayed message has landed and the last marker has expired, it takes a round to
+  // purge and to empty the outboxes. Then each mirror meets all of the others in fewer rounds than
+  // there are mirrors.
   start = @now
   quiet_from = max(start + @setup.policy.marker_life + @setup.skew, @network.last_delayed_arrival)
   deadline = quiet_from + round_length * (@nodes.size + 2)
