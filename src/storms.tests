@@ -55,6 +55,10 @@ test "storms do reach the hard case, where an old copy returns after its marker 
     >= 10
 }
 
+test "a storm that's over before any marker expires doesn't reach the hard case" {
+  expect after(small, setup_with(each(0..5), marker_life: 5m)).referee.dropped_without_marker == 0
+}
+
 test "the rules hold when a fault strikes every message" {
   faults = each(Faults { loss: 100 }, Faults { repeat: 100 }, Faults { late: 100, late_by: 1m })
   _ = after(small, setup_with(each(0..5), faults))
