@@ -204,3 +204,30 @@ test "the referee catches a mirror that returns with a blank disk" {
   expect explanation
     == "a rule was broken at 0s, for tile 3/4/2: a lacks an image that nobody withdrew or replaced"
 }
+
+type Edit = update | withdrawal | long_wait
+type Edits = List<(Edit, Bool)> where it.size <= 8
+
+test "an old copy counts as the hard case just if its tile was purged while it was away" (
+  edits: Edits,
+) {
+  set_time_limit(120s)
+  var cluster = trio(), was_purged = false
+  cluster.publish(2, harbor, "docks".bytes)
+  _ = cluster.settle()
+  cluster.crash(2)
+  for (change, is_at_first) in edits {
+    id = if is_at_first { 0 } else { 1 }
+    match change {
+      :update => cluster.publish(id, harbor, "marina".bytes)
+      :withdrawal => cluster.withdraw(id, harbor) catch Refusal(_) {}
+      :long_wait => cluster.run_for(1m)
+    }
+
+    _ = cluster.settle()
+    if cluster.shows(0, harbor) is none { was_purged = true }
+  }
+
+  _ = cluster.finish()
+  expect cluster.referee.dropped_without_marker == if was_purged { 1 } else { 0 }
+}
