@@ -33,6 +33,8 @@
   with the fastest clock purges it for everyone.
 - Mirrors only count as agreeing when their markers match too, so a steady run of purges can stretch
   a storm's "seconds to agree" to about the life of a marker.
+- A storm's "old copies dropped after their marker was gone" only counts purged markers, and not
+  those that a new image replaced.
 - A script's steps take no time, apart from `wait` and `settle`. A step that's refused, such as a
   write to a crashed mirror, stops the script. A storm counts refused writes and goes on.
 - There's one split at a time: a new one replaces the last. Messages that were sent before a crash

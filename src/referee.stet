@@ -32,11 +32,11 @@ pub Place is Shown {
 
 pub data Violation { mirror: MirrorId, place: Place, offense: Offense }
 
-type Fate = standing | replaced | withdrawn(marker: Stamp)
+data Write { version: Version, overwrote: List<Stamp>, overwritten_by: List<Stamp> = [] }
 
-data Write { version: Version, overwrote: List<Stamp>, fate: Fate = :standing }
-
-fn Write.is_live_image(self) -> Bool { @fate is :standing and @version.content is :image(_) }
+fn Write.is_live_image(self) -> Bool {
+  @overwritten_by.is_empty() and @version.content is :image(_)
+}
 
 // What one mirror held when it was last inspected, and what it must never hold again.
 data View { held: Set<Stamp> = Set(), barred: Set<Stamp> = Set() }
@@ -47,7 +47,8 @@ data Ledger { writes: Map<Stamp, Write> = Map(), views: List<View> }
 pub type Referee {
   mirror_count: Size,
   ledgers: Map<Branch, Ledger> = Map(),
-  // How often the hard case came up: a mirror dropped a withdrawn image when no marker was left.
+  // How often the hard case came up: a mirror dropped a withdrawn image when no marker was left,
+  // and no newer image that had taken the marker's place.
   pub readonly dropped_without_marker: Int = 0,
 }
 
@@ -76,13 +77,7 @@ pub fn Referee.record(edit self, mirror: MirrorId, leaf: Branch, stamp: Stamp, v
 
   overwrote = ledger.views[mirror].held.keys()
     .filter(held => ledger.writes[held].version.tile == version.tile)
-  for earlier in overwrote {
-    ledger.writes[earlier].fate = match version.content {
-      :image(_) => :replaced
-      :marker => :withdrawn(stamp)
-    }
-  }
-
+  for earlier in overwrote { ledger.writes[earlier].overwritten_by.push(stamp) }
   ledger.writes[stamp] = Write { version, overwrote }
 }
 
@@ -189,6 +184,17 @@ fn Ledger.release(edit self, mirror: MirrorId, stamp: Stamp) {
   @views[mirror].barred.add(stamp)
 }
 
+// Says whether no mirror holds anything that overwrote this image, directly or not. Live images are
+// always held, so each line of writes after it has then ended in a marker that was purged.
 fn Ledger.has_outlived_marker(self, stamp: Stamp) -> Bool {
-  @writes[stamp].fate is :withdrawn(marker) and not @views.any(view => view.held.has(marker))
+  if @writes[stamp].version.content is :marker { return false }
+
+  var pending = copy @writes[stamp].overwritten_by, visited = Set<Stamp>()
+  while pending.pop() is some(later) {
+    if not visited.add(later) { continue }
+    if @views.any(view => view.held.has(later)) { return false }
+    pending.extend(@writes[later].overwritten_by)
+  }
+
+  true
 }
