@@ -107,6 +107,14 @@ test "nothing crosses a split until it heals" {
   expect cluster.shows(2, harbor) == image("docks")
 }
 
+test "a message that's stopped on its way counts as lost" {
+  var cluster = trio()
+  cluster.run_for(340ms)  // The first mirror has just begun a repair with the second.
+  if each(true, false) { cluster.split([1]) } else { cluster.crash(1) }
+  cluster.run_for(10ms)
+  expect cluster.network.traffic.sent == 1 and cluster.network.traffic.lost == 1
+}
+
 test "a request that can't be carried out is refused" {
   var cluster = trio()
   cluster.crash(0)
