@@ -101,3 +101,23 @@ test "a trace shows each message and each purge" with scenarios {
     expect run_command("play - {options}", input: script).stdout.starts_with(expected)
   })
 }
+
+// Reads the number on one line of a storm's report.
+fn reported(output: Str, label: Str) -> Int? {
+  line = try output.lines().first_where(row => row.trim_start().starts_with(label))
+  (try line.words().last()).replace(",", "").to_int()
+}
+
+test "a storm reports as lost just what its trace shows not arriving" (
+  seed: u32,
+  loss: Percent,
+  repeat: Percent,
+) with scenarios {
+  set_time_limit(120s)
+  with_tool(() => {
+    plan = "--mirrors 3 --tiles 5 --writes 20 --crashes 2 --splits 2 --outage 5s --length 10s"
+    faults = "--loss {loss} --repeat {repeat} --delay 2s --late-by 5s"
+    output = run_command("storm --trace --marker-life 1s --seed {seed} {plan} {faults}").stdout
+    expect reported(output, "lost") == output.count(" -x ")
+  })
+}
