@@ -137,6 +137,7 @@ fn Cluster.take_turn(edit self, id: MirrorId, round: Size) {
 
 fn Cluster.deliver(edit self, packet: Packet) {
   if not @network.connects(packet.from, packet.to) or @mirror(packet.to) is none {
+    @network.count_stopped()
     @trace_packet("-x", packet)
     return
   }

@@ -29,7 +29,7 @@ fn lands_first(a: Flight, b: Flight) -> Bool { (a.arrival, a.order) < (b.arrival
 
 pub data Traffic {
   sent: Int = 0,
-  lost: Int = 0,
+  lost: Int = 0,  // Both copies of a repeated message count, if both are stopped on their way.
   repeated: Int = 0,
   late: Int = 0,
   // What the sent messages held.
@@ -103,6 +103,9 @@ pub fn Network.land(edit self, deadline: Duration) -> Flight? {
   if (try @flights.peek()).arrival > deadline { return none }
   @flights.pop(lands_first)
 }
+
+// Counts a message that landed, but at a split or at a mirror that's down.
+pub fn Network.count_stopped(edit self) { @traffic.lost += 1 }
 
 // Returns a whole number of milliseconds, from 0 to `limit`.
 pub fn random_span(edit rng: random.Rng, limit: Duration) -> Duration {

@@ -112,7 +112,7 @@ fn report(cluster: Cluster, tally: Tally, time_to_agree: Duration) -> Text {
     ("writes refused (mirror down, or nothing to withdraw)", tally.refused_writes),
     ("crashes", tally.crashes),
     ("messages sent", traffic.sent),
-    ("  lost, or stopped by a split", traffic.lost),
+    ("  lost, or stopped by a split or a crash", traffic.lost),
     ("  repeated", traffic.repeated),
     ("  very late", traffic.late),
     ("fingerprints sent", traffic.fingerprints),
