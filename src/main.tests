@@ -39,6 +39,13 @@ test "a script stops with 1 at a refusal or an unmet expectation" with scenarios
   })
 }
 
+test "images that differ only after a # aren't taken for the same" with scenarios {
+  with_tool(() => {
+    script = "mirrors a b\npublish a 0/0/0 world#1\nexpect a 0/0/0 shows world#2"
+    expect_error("play -", script, 1, "line 3: found world#1")
+  })
+}
+
 test "bad input is refused with 2" with scenarios {
   with_tool(() => {
     scenarios.write_file("binary", [u8(0xff)])
