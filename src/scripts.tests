@@ -20,6 +20,16 @@ test "comments, blank lines and extra spaces are skipped" {
     == Script { names: ["a", "b"], lines: [Line { number: 4, text: "crash b", step: :crash(1) }] }
 }
 
+type Ink = u8 where '!' <= it <= '~'
+
+test "a name or an image is read whole, whatever follows its first letter" (rest: List<Ink>) {
+  word = "w{rest.map(ink => u8(ink)).utf8_lossy()}"
+  comment = each("", " #", " #{word} {word}")
+  script = parse("mirrors a {word}{comment}\npublish {word} 3/4/2 {word}{comment}")
+  expect script.names[1] == word
+  expect script.lines.map(line => line.step) == [Step.publish(1, harbor, copy word.bytes)]
+}
+
 test "a script has to name its mirrors first" {
   source = each("", "heal", "mirrors", "mirrors a", "mirrors a b a")
   expect parse(source) fails BadLine { number: 1, problem: :no_mirrors }
