@@ -37,7 +37,7 @@ pub fn parse(source: Str) -> Script {
   var script: Script? = none
   for index, raw_line in source.lines() {
     number = index + 1
-    words = raw_line.cut('#').0.words().list()
+    words = words_before_comment(raw_line)
     if words.is_empty() { continue }
 
     text = words.join(" ")
@@ -55,6 +55,13 @@ pub fn parse(source: Str) -> Script {
   }
 
   script else fail BadLine { number: 1, problem: :no_mirrors }
+}
+
+// A comment begins at a word that begins with #.
+fn words_before_comment(line: Str) -> List<Str> {
+  var words = line.words().list()
+  if words.find_where(word => word.starts_with("#")) is some(at) { words.truncate(at) }
+  words
 }
 
 fn parse_names(words: [Str]) -> Names? {
