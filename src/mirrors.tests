@@ -84,6 +84,19 @@ test "among 2,000 tiles, no change costs one fingerprint, and one costs one path
   expect first.buckets == second.buckets
 }
 
+test "a purge with nothing due doesn't take longer for all the markers that are waiting" {
+  var mirror = new_mirror(0, depth: 4)
+  for number in 0..10_000 {
+    _ = mirror.publish(tile_numbered(number), "roads".bytes, at(0))
+    _ = mirror.withdraw(tile_numbered(number), at(0))
+  }
+
+  // To look at every marker each time would take minutes.
+  for _ in 0..10_000_000 { expect mirror.purge(at(29)).is_empty() }
+  _ = mirror.purge(at(30))
+  expect not mirror.has_markers()
+}
+
 test "one repair carries changes both ways, at any depth" {
   depth = each(0, 1, 2, 15)
   var first = new_mirror(0, depth), second = new_mirror(1, depth)
