@@ -14,7 +14,11 @@ pub data Policy { depth: Depth, marker_life: Duration }
 pub type Saved = Map<Branch, Bucket>
 
 // What's worked out from the buckets, and only kept in memory.
-type Index { tree: Tree, oldest_markers: Map<Branch, Moment> }
+type Index { tree: Tree, oldest_markers: Map<Branch, Moment>, markers_since: Moment? = none }
+  // No marker is older than `markers_since`, so a purge needn't search until that time is due.
+  claim every _, written_at in @oldest_markers {
+    @markers_since is some(since) and since <= written_at
+  }
 
 spec fn Index.describes(self, leaf: Branch, stored: Bucket?) -> Bool {
   if leaf.level == @tree.depth and not @tree.describes(leaf, stored) { return false }
@@ -37,9 +41,23 @@ fn Index.update(edit self, leaf: Branch, bucket: Bucket) {
   @tree.update(leaf, bucket)
   if bucket.oldest_marker() is some(written_at) {
     @oldest_markers[leaf] = written_at
+    @markers_since = min(@markers_since else written_at, written_at)
   } else {
     @oldest_markers.swap_remove(leaf)
   }
+}
+
+// Returns the leaves that have a marker from `cutoff` or earlier.
+fn Index.due_leaves(edit self, cutoff: Moment) -> List<Branch> {
+  claim identical(@tree, old @tree) and identical(@oldest_markers, old @oldest_markers)
+  claim every leaf: Branch {
+    result.has(leaf) == (@oldest_markers.get(leaf) is some(written_at) and written_at <= cutoff)
+  }
+
+  if not (@markers_since is some(since) and since <= cutoff) { return [] }
+
+  @markers_since = @oldest_markers.values().min()  // The marker that set it may have gone.
+  @oldest_markers.filter((_, written_at) => written_at <= cutoff).keys()
 }
 
 pub type Mirror {
@@ -218,7 +236,7 @@ pub fn Mirror.purge(edit self, now: Moment) -> List<Branch> {
   }
 
   cutoff = now - @policy.marker_life
-  due = @index.oldest_markers.filter((_, written_at) => written_at <= cutoff).keys()
+  due = @index.due_leaves(cutoff)
   for at, leaf in due {
     invariant @policy == old @policy and @id == old @id
     invariant every other: Branch, stamp: Stamp {
