@@ -4,14 +4,22 @@
 - **What if a tile is updated at one mirror while it's withdrawn at another?** The spec says both
   that a withdrawn tile never reappears and that new tiles which nobody else has seen are kept. We
   take a withdrawal to cover the images that its mirror had heard of. An image that it hadn't heard
-  of counts as new and is kept, so the address then shows that image, and never a withdrawn one.
-  Letting the withdrawal win would make the outcome depend on whether its marker had been purged.
+  of counts as new and is kept, so the address then shows that image. That's so even if it's older than
+  the withdrawal, or has the same bytes as the withdrawn one, as when a publisher sent one image to
+  two mirrors. Letting the withdrawal win would make the outcome depend on whether its marker had
+  been purged.
 - **May a mirror serve its old copy before it hears of the withdrawal?** We say yes. A mirror that
   returns or is cut off keeps serving, and can pass the copy to others that haven't heard either.
-  It goes at the first repair with a mirror that has. The alternative is to stop serving when alone.
+  So a mirror that never had the tile can begin to show it, long after its marker was purged. It
+  goes at the first repair with a mirror that has heard. The alternative is for a mirror to stop
+  serving until it has repaired with all of the others, which one absent mirror would hold up.
+- **What if a tile is withdrawn at a mirror that it hasn't reached yet?** The spec lets publishers
+  withdraw at any mirror. We refuse, and leave no marker, so the publisher has to try again later or
+  elsewhere. To accept it, a withdrawal would have to cover images that its mirror hasn't heard of.
 - **Can a crash damage a mirror's disk?** We assume not. A mirror returns with all that it had
   saved, however long ago that was. Restoring a mirror from an earlier backup isn't simulated, and
-  would need it to rejoin under a new id, or it would use its stamps twice.
+  would need it to rejoin under a new id, or it would use its stamps twice. Then a new tile can
+  be taken for an old one, and never reach the other mirrors, while their fingerprints agree.
 - **Can mirrors join or leave for good?** We assume not: the set is fixed for a run.
 
 ## Rules that must always hold
@@ -26,9 +34,9 @@
    image that the other has said it knows of. A repeated message doesn't multiply the traffic.
 
 ## Other rules that a user would notice
-- Withdrawing a tile at a mirror that has no image of it is refused, and leaves no marker.
 - A withdrawn address can be published again, before or after its marker is purged.
-- If rival images were written at the same moment, the one from the mirror named last is shown.
+- If rival images have the same time by their authors' clocks, the one from the mirror named last is
+  shown. Clocks differ by up to `--skew`, so of two written that close together, either may be.
 - A marker's life is counted from when it was written, and a purge spreads by repair, so the mirror
   with the fastest clock purges it for everyone.
 - Mirrors only count as agreeing when their markers match too, so a steady run of purges can stretch
