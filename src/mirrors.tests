@@ -97,6 +97,22 @@ test "a purge with nothing due doesn't take longer for all the markers that are 
   expect not mirror.has_markers()
 }
 
+test "to purge one marker doesn't take longer for all the others that are waiting" {
+  var mirror = new_mirror(0, depth: 5)
+  count = 100_000
+  for number in 0..count {
+    _ = mirror.publish(tile_numbered(number), "roads".bytes, at(number))
+    _ = mirror.withdraw(tile_numbered(number), at(number))
+  }
+
+  for number in 0..count {
+    expect mirror.purge(at(number + 30)) == [mirror.leaf_of(tile_numbered(number))]
+    expect mirror.purge(at(number + 30)).is_empty()
+  }
+
+  expect not mirror.has_markers()
+}
+
 test "one repair carries changes both ways, at any depth" {
   depth = each(0, 1, 2, 15)
   var first = new_mirror(0, depth), second = new_mirror(1, depth)
