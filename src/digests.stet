@@ -17,6 +17,8 @@ pub data Branch { level: Depth, prefix: Int } where 0 <= prefix < 1 << (4 * leve
 
 pub const root = Branch { level: 0, prefix: 0 }
 
+pub Branch is Ordered
+
 pub Branch is Shown {
   fn text(self) -> Text {
     if @level == 0 { "root" } else { "#{@prefix.hex(@level)}" }

@@ -1,5 +1,6 @@
 // The rules that each mirror follows. They use no network, disk or clock: the caller passes in the
 // time, and saves `buckets` before it acts on what a method returns.
+import sorted
 import ./buckets { Bucket, Content, Image, Patch, Version, keeps_retired }
 import ./digests { Branch, Depth, Fingerprint, Tree }
 import ./stamps { MirrorId, Seen, Stamp }
@@ -14,11 +15,15 @@ pub data Policy { depth: Depth, marker_life: Duration }
 pub type Saved = Map<Branch, Bucket>
 
 // What's worked out from the buckets, and only kept in memory.
-type Index { tree: Tree, oldest_markers: Map<Branch, Moment>, markers_since: Moment? = none }
-  // No marker is older than `markers_since`, so a purge needn't search until that time is due.
-  claim every _, written_at in @oldest_markers {
-    @markers_since is some(since) and since <= written_at
-  }
+type Index {
+  tree: Tree,
+  oldest_markers: Map<Branch, Moment> = Map(),
+  // The same leaves, oldest first, so that a purge only looks at those that are due.
+  purge_order: sorted.SortedMap<(Moment, Branch), ()> = sorted.SortedMap.new(),
+}
+  claim @purge_order.is_valid()
+  claim every leaf, written_at in @oldest_markers { @purge_order.has((written_at, leaf)) }
+  claim every entry in @purge_order.entries() { @oldest_markers.get(entry.key.1) == entry.key.0 }
 
 spec fn Index.describes(self, leaf: Branch, stored: Bucket?) -> Bool {
   if leaf.level == @tree.depth and not @tree.describes(leaf, stored) { return false }
@@ -39,25 +44,30 @@ fn Index.update(edit self, leaf: Branch, bucket: Bucket) {
   }
 
   @tree.update(leaf, bucket)
+  if @oldest_markers.swap_remove(leaf) is some(written_at) {
+    _ = @purge_order.remove((written_at, leaf))
+  }
+
   if bucket.oldest_marker() is some(written_at) {
     @oldest_markers[leaf] = written_at
-    @markers_since = min(@markers_since else written_at, written_at)
-  } else {
-    @oldest_markers.swap_remove(leaf)
+    _ = @purge_order.put((written_at, leaf), ())
   }
 }
 
 // Returns the leaves that have a marker from `cutoff` or earlier.
-fn Index.due_leaves(edit self, cutoff: Moment) -> List<Branch> {
-  claim identical(@tree, old @tree) and identical(@oldest_markers, old @oldest_markers)
+fn Index.due_leaves(self, cutoff: Moment) -> List<Branch> {
   claim every leaf: Branch {
     result.has(leaf) == (@oldest_markers.get(leaf) is some(written_at) and written_at <= cutoff)
   }
 
-  if not (@markers_since is some(since) and since <= cutoff) { return [] }
+  var due = List<Branch>()
+  for entry in @purge_order.iter() {
+    (written_at, leaf) = entry.key
+    if written_at > cutoff { break }
+    due.push(leaf)
+  }
 
-  @markers_since = @oldest_markers.values().min()  // The marker that set it may have gone.
-  @oldest_markers.filter((_, written_at) => written_at <= cutoff).keys()
+  due
 }
 
 pub type Mirror {
@@ -83,7 +93,7 @@ pub fn Mirror.start(id: MirrorId, policy: Policy, saved: Saved) -> Mirror {
   require saved.all((leaf, _) => leaf.level == policy.depth)
   claim identical(result.buckets, saved) and result.id == id and result.policy == policy
 
-  var index = Index { tree: Tree.new(policy.depth), oldest_markers: Map() }
+  var index = Index { tree: Tree.new(policy.depth) }
   for leaf, bucket in saved {
     invariant every other: Branch {
       index.describes(other, if _rest.has(other) { none } else { saved.get(other) })
