@@ -245,6 +245,11 @@ pub fn Mirror.purge(edit self, now: Moment) -> List<Branch> {
     @has_seen(leaf, stamp) == (old self).has_seen(leaf, stamp)
   }
 
+  // A caller that saves or inspects just the leaves that are returned misses no change.
+  claim every leaf: Branch, stamp: Stamp {
+    if @held(leaf, stamp) != (old self).held(leaf, stamp) { result.has(leaf) }
+  }
+
   cutoff = now - @policy.marker_life
   due = @index.due_leaves(cutoff)
   for at, leaf in due {
