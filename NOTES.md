@@ -30,8 +30,9 @@
    its mirror was away for longer than markers last.
 3. **Once the network settles, all mirrors hold the same tiles,** and show the same image for each.
 4. **Every deletion marker is purged in the end,** even while a mirror is away, and stays purged.
-5. **Only differences travel.** Mirrors descend only where fingerprints disagree, and never send an
-   image that the other has said it knows of. A repeated message doesn't multiply the traffic.
+5. **Only differences travel.** Mirrors descend only where fingerprints disagree, and never reply
+   with an image that the message said its sender knew of. However often a message is repeated, a
+   mirror sends a peer each step of a repair at most once in a round.
 
 ## Other rules that a user would notice
 - A withdrawn address can be published again, before or after its marker is purged.
@@ -45,6 +46,8 @@
   those that a new image replaced.
 - A script's steps take no time, apart from `wait` and `settle`. A step that's refused, such as a
   write to a crashed mirror, stops the script. A storm counts refused writes and goes on.
+- Repairs that take longer than a round overlap, so a mirror can be sent one image several times.
+  Repeats add to that, since copies that arrive in different rounds are each answered.
 - There's one split at a time: a new one replaces the last. Messages that were sent before a crash
   can still arrive, and those that reach a crashed mirror or a split are dropped.
 - Zoom levels run from 0 to 30, and no time in an option or a script may be over a year.
