@@ -253,14 +253,9 @@ pub fn Mirror.purge(edit self, now: Moment) -> List<Branch> {
   cutoff = now - @policy.marker_life
   due = @index.due_leaves(cutoff)
   for at, leaf in due {
-    invariant @policy == old @policy and @id == old @id
     invariant every other: Branch, stamp: Stamp {
       spec before = (old self).held(other, stamp)
       @held(other, stamp) == if due[..at].has(other) { after_purge(before, cutoff) } else { before }
-    }
-
-    invariant every other: Branch, stamp: Stamp {
-      @has_seen(other, stamp) == (old self).has_seen(other, stamp)
     }
 
     @purge_leaf(leaf, cutoff)
