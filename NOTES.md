@@ -1,40 +1,40 @@
 # Notes
 
 ## Open questions about the spec
-- **What if a tile is updated at one mirror while it's withdrawn at another?** The spec says both
-  that a withdrawn tile never reappears and that new tiles which nobody else has seen are kept. We
-  take a withdrawal to cover the images that its mirror had heard of. An image that it hadn't heard
-  of counts as new and is kept, so the address then shows that image. That's so even if it's older than
-  the withdrawal, or has the same bytes as the withdrawn one, as when a publisher sent one image to
-  two mirrors. Letting the withdrawal win would make the outcome depend on whether its marker had
-  been purged.
-- **May a mirror serve its old copy before it hears of the withdrawal?** We say yes. A mirror that
-  returns or is cut off keeps serving, and can pass the copy to others that haven't heard either.
-  So a mirror that never had the tile can begin to show it, long after its marker was purged. It
-  goes at the first repair with a mirror that has heard. The alternative is for a mirror to stop
-  serving until it has repaired with all of the others, which one absent mirror would hold up.
-- **What if a tile is withdrawn at a mirror that it hasn't reached yet?** The spec lets publishers
-  withdraw at any mirror. We refuse, and leave no marker, so the publisher has to try again later or
-  elsewhere. To accept it, a withdrawal would have to cover images that its mirror hasn't heard of.
-- **Can a crash damage a mirror's disk?** We assume not. A mirror returns with all that it had
-  saved, however long ago that was. Restoring a mirror from an earlier backup isn't simulated, and
-  would need it to rejoin under a new id, or it would use its stamps twice. Then a new tile can
-  be taken for an old one, and never reach the other mirrors, while their fingerprints agree.
-- **Can mirrors join or leave for good?** We assume not: the set is fixed for a run.
+- **Does a leaving mirror take in new writes?** It has to repair until a staying member has heard
+  all that it has, and steady writing mustn't keep it from going. So it gives to everyone, but only
+  takes from other leaving mirrors. If it took from the rest, there could always be more to hand on.
+- **Does catching up with a member count for good?** We say yes, even if that member then crashes or
+  is wiped, with one exception. If a member is wiped or goes before the filling mirror has caught up
+  with it, its writes may have passed to any of the others. So the filling mirror checks them all
+  again, and one that's down or cut off by then holds it up.
+- **Is a filling mirror a staying member?** We say yes. It counts toward the two that must stay, as
+  a crashed one does, and a leaving mirror can hand over to it. So for a time nobody may be serving.
 
 ## Rules that must always hold
 1. **A withdrawn tile never comes back.** Once a mirror has heard that an image was withdrawn or
    replaced, it never holds that image again, however old the copy or the message that offers it,
-   and whether or not the marker still exists.
-2. **No new tile is lost.** An image only goes away if a publisher replaced or withdrew it, even if
-   its mirror was away for longer than markers last.
-3. **Once the network settles, all mirrors hold the same tiles,** and show the same image for each.
+   and whether or not the marker still exists. Only a wipe makes it forget, and then rule 6 applies.
+2. **No write is lost, except those that a wipe lists,** which are the ones that no other member had
+   heard of. Otherwise an image only goes away if a publisher replaced or withdrew it, even if its
+   mirror was away for longer than markers last. Retiring loses none, and a wiped mirror's new
+   writes are never taken for old ones.
+3. **Once the network settles, all members hold the same tiles,** and show the same image for each.
 4. **Every deletion marker is purged in the end,** even while a mirror is away, and stays purged.
 5. **Only differences travel.** Mirrors descend only where fingerprints disagree, and never reply
    with an image that the message said its sender knew of. However often a message is repeated, a
    mirror sends a peer each step of a repair at most once in a round.
+6. **A joined or wiped mirror serves nothing stale.** It never serves an image that was withdrawn or
+   replaced, anywhere, before it began filling, unless that write was listed as lost. Nor does it
+   start serving with an earlier live tile missing.
+7. **Filling and leaving end,** however steadily others write, if the mirror can reach those that it
+   needs. A restart ends neither. At least two mirrors always stay.
 
 ## Other rules that a user would notice
+- A withdrawal covers only the images that its mirror had heard of. Any other is kept, even if it's
+  older or has the same bytes. A withdrawal at a mirror with no image of the tile is refused.
+- A mirror that returns with its disk, or is cut off, may serve and pass on an old copy until it
+  hears of the withdrawal. Restoring a disk from a backup isn't simulated.
 - A withdrawn address can be published again, before or after its marker is purged.
 - If rival images have the same time by their authors' clocks, the one from the mirror named last is
   shown. Clocks differ by up to `--skew`, so of two written that close together, either may be.
@@ -50,4 +50,10 @@
   Repeats add to that, since copies that arrive in different rounds are each answered.
 - There's one split at a time: a new one replaces the last. Messages that were sent before a crash
   can still arrive, and those that reach a crashed mirror or a split are dropped.
+- A gone mirror's messages are ignored, like those that a wiped one sent before. Both count as lost.
+- A filling mirror also waits for members that join after it. A leaving one needs an answer from a
+  staying member, even if it has nothing to hand over. Both keep their progress through a crash.
+- `settle` also lets a filling mirror catch up with those it can reach, even if others hold it up.
+- A storm picks among the members of the moment, and names those that join in sequence, such as m6.
+  Its "longest filling" is rounded up, and includes fillings that a wipe or a retirement cut short.
 - Zoom levels run from 0 to 30, and no time in an option or a script may be over a year.
