@@ -3,15 +3,15 @@
 //
 // A stamp that's been seen but isn't held is *retired*: its version was replaced, withdrawn or
 // purged. That's how a bucket remembers a withdrawal after the marker is gone, at no cost per tile.
-import ./stamps { MirrorId, Seen, Stamp }
+import ./stamps { DiskId, MirrorId, Seen, Stamp }
 import ./tiles { Tile }
 
 pub type Image = List<u8>
 pub type Content = image(Image) | marker
 
 // `written_at` is by the author's clock, which may be wrong. It only picks among rival images and
-// times a marker's purge, and never decides whether an image is kept.
-pub data Version { tile: Tile, content: Content, written_at: Moment }
+// times a marker's purge, and never decides whether an image is kept. `written_by` breaks ties.
+pub data Version { tile: Tile, content: Content, written_at: Moment, written_by: MirrorId }
 
 // A tile has several versions when mirrors wrote it without having heard of each other's writes.
 pub type Bucket { pub readonly seen: Seen, pub readonly versions: Map<Stamp, Version> }
@@ -43,7 +43,7 @@ pub spec fn Bucket.has_same_stamps(self, other: Bucket) -> Bool {
 }
 
 // Stores a new version in place of all those that the bucket holds of its tile.
-pub fn Bucket.write(edit self, author: MirrorId, version: Version) -> Stamp {
+pub fn Bucket.write(edit self, author: DiskId, version: Version) -> Stamp {
   claim result.author == author and not (old @seen).has(result)
   claim @versions.get(result) == version
   claim every stamp: Stamp {
@@ -97,6 +97,7 @@ pub fn Bucket.oldest_marker(self) -> Moment? {
 pub spec fn outranks(stamp: Stamp, held: Version, rival_stamp: Stamp, rival: Version) -> Bool {
   if (held.content is :marker) != (rival.content is :marker) { return rival.content is :marker }
   if held.written_at != rival.written_at { return held.written_at > rival.written_at }
+  if held.written_by != rival.written_by { return held.written_by > rival.written_by }
   if stamp.author != rival_stamp.author { return stamp.author > rival_stamp.author }
   stamp.serial >= rival_stamp.serial
 }
@@ -130,7 +131,9 @@ pub fn Bucket.look_up(self, tile: Tile) -> Content? {
   }
 
   rivals = @versions.filter((_, held) => held.tile == tile).into_list()
-  winner = try rivals.max_by(((stamp, held)) => (held.content is :image(_), held.written_at, stamp))
+  winner = try rivals.max_by(
+    ((stamp, held)) => (held.content is :image(_), held.written_at, held.written_by, stamp)
+  )
   prove @versions.get(winner.0) == winner.1 and winner.1.tile == tile
   prove every stamp, held in @versions {
     if held.tile == tile { outranks(winner.0, winner.1, stamp, held) }

@@ -41,7 +41,7 @@ pub type Cluster {
 pub fn Cluster.new(names: Names, setup: Setup) -> Cluster {
   var rng = random.new(setup.seed)
   nodes = List.filled_by(names.size, id => Node {
-    state: :running(Mirror.start(id, setup.policy, Map())),
+    state: :running(Mirror.start(id, id, setup.policy, Map())),
     clock_at_start: Moment.epoch() + network.random_span(edit rng, setup.skew),
   })
 
@@ -65,14 +65,14 @@ pub fn Cluster.publish(edit self, id: MirrorId, tile: Tile, image: Image) {
   now = @clock(id)
   edit mirror = @mirror(id) else fail Refusal.down
   stamp = mirror.publish(tile, image, now)
-  @record(id, stamp, Version { tile, content: :image(image), written_at: now })
+  @record(id, stamp, Version { tile, content: :image(image), written_at: now, written_by: id })
 }
 
 pub fn Cluster.withdraw(edit self, id: MirrorId, tile: Tile) {
   now = @clock(id)
   edit mirror = @mirror(id) else fail Refusal.down
   stamp = mirror.withdraw(tile, now) else fail Refusal.nothing_to_withdraw
-  @record(id, stamp, Version { tile, content: :marker, written_at: now })
+  @record(id, stamp, Version { tile, content: :marker, written_at: now, written_by: id })
 }
 
 fn Cluster.record(edit self, id: MirrorId, stamp: Stamp, version: Version) {
@@ -94,7 +94,7 @@ pub fn Cluster.crash(edit self, id: MirrorId) {
 
 pub fn Cluster.restart(edit self, id: MirrorId) {
   :crashed(saved) = @nodes[id].state else fail Refusal.already_running
-  @nodes[id].state = :running(Mirror.start(id, @setup.policy, saved))
+  @nodes[id].state = :running(Mirror.start(id, id, @setup.policy, saved))
 }
 
 // Cuts these mirrors off from the rest, in place of any earlier split.

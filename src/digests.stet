@@ -4,7 +4,7 @@
 import sha256
 import splitmix
 import ./buckets { Bucket }
-import ./stamps { MirrorId, Stamp }
+import ./stamps { DiskId, Stamp }
 import ./tiles { Tile }
 
 part proofs/digests

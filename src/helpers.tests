@@ -10,5 +10,5 @@ pub fn at(seconds: Int) -> Moment { Moment.from_seconds(seconds) }
 pub fn image(text: Str) -> Content { :image(copy text.bytes) }
 
 pub fn version(tile: Tile, content: Content, seconds: Int = 0) -> Version {
-  Version { tile, content, written_at: at(seconds) }
+  Version { tile, content, written_at: at(seconds), written_by: 0 }
 }

@@ -3,7 +3,7 @@
 import sorted
 import ./buckets { Bucket, Content, Image, Patch, Version, keeps_retired }
 import ./digests { Branch, Depth, Fingerprint, Tree }
-import ./stamps { MirrorId, Seen, Stamp }
+import ./stamps { DiskId, MirrorId, Seen, Stamp }
 import ./tiles { Tile }
 
 part repair
@@ -72,6 +72,7 @@ fn Index.due_leaves(self, cutoff: Moment) -> List<Branch> {
 
 pub type Mirror {
   pub readonly id: MirrorId,
+  pub readonly disk: DiskId,
   pub readonly policy: Policy,
   pub readonly buckets: Saved,
   index: Index,
@@ -86,12 +87,15 @@ pub type Mirror {
       @buckets.get(leaf) is some(after) and keeps_retired(before, after)
     }
   }
-  claim every method { @id == old @id and @policy == old @policy }
+  claim every method {
+    @id == old @id and @disk == old @disk and @policy == old @policy
+  }
 
 // Starts a mirror from what it had saved, which is empty the first time.
-pub fn Mirror.start(id: MirrorId, policy: Policy, saved: Saved) -> Mirror {
+pub fn Mirror.start(id: MirrorId, disk: DiskId, policy: Policy, saved: Saved) -> Mirror {
   require saved.all((leaf, _) => leaf.level == policy.depth)
-  claim identical(result.buckets, saved) and result.id == id and result.policy == policy
+  claim identical(result.buckets, saved) and result.policy == policy
+  claim result.id == id and result.disk == disk
 
   var index = Index { tree: Tree.new(policy.depth) }
   for leaf, bucket in saved {
@@ -102,7 +106,7 @@ pub fn Mirror.start(id: MirrorId, policy: Policy, saved: Saved) -> Mirror {
     index.update(leaf, bucket)
   }
 
-  Mirror { id, policy, buckets: saved, index }
+  Mirror { id, disk, policy, buckets: saved, index }
 }
 
 pub fn Mirror.leaf_of(self, tile: Tile) -> Branch { digests.leaf_of(tile, @policy.depth) }
@@ -157,7 +161,7 @@ pub proof fn same_versions_show_the_same(first: Mirror, second: Mirror, tile: Ti
 // the place of those of its own tile. All else is as it was.
 pub spec fn Mirror.has_written(self, earlier: Mirror, version: Version, fresh: Stamp) -> Bool {
   home = earlier.leaf_of(version.tile)
-  fresh.author == earlier.id
+  fresh.author == earlier.disk
     and not earlier.has_seen(home, fresh)
     and every leaf: Branch, stamp: Stamp {
       before = earlier.held(leaf, stamp)
@@ -172,12 +176,16 @@ pub spec fn Mirror.has_written(self, earlier: Mirror, version: Version, fresh: S
 }
 
 pub fn Mirror.publish(edit self, tile: Tile, image: Image, now: Moment) -> Stamp {
-  claim @has_written(old self, Version { tile, content: :image(image), written_at: now }, result)
+  claim @has_written(
+    old self,
+    Version { tile, content: :image(image), written_at: now, written_by: @id },
+    result,
+  )
 
   // Readers get it at once, whatever the clock says.
   claim @look_up(tile) == :image(image)
 
-  @write(Version { tile, content: :image(image), written_at: now })
+  @write(Version { tile, content: :image(image), written_at: now, written_by: @id })
 }
 
 // Withdraws every image of the tile that this mirror has heard of, and returns the marker's stamp.
@@ -192,14 +200,17 @@ pub fn Mirror.withdraw(edit self, tile: Tile, now: Moment) -> Stamp? {
 
   claim (result is not none) == ((old self).look_up(tile) is some(:image(_)))
   claim if result is some(stamp) {
-    @has_written(old self, Version { tile, content: :marker, written_at: now }, stamp)
-      and @look_up(tile) == :marker
+    @has_written(
+      old self,
+      Version { tile, content: :marker, written_at: now, written_by: @id },
+      stamp,
+    ) and @look_up(tile) == :marker
   } else {
     identical(self, old self)
   }
 
   if @look_up(tile) is not some(:image(_)) { return none }
-  @write(Version { tile, content: :marker, written_at: now })
+  @write(Version { tile, content: :marker, written_at: now, written_by: @id })
 }
 
 fn Mirror.write(edit self, version: Version) -> Stamp {
@@ -207,7 +218,7 @@ fn Mirror.write(edit self, version: Version) -> Stamp {
 
   leaf = @leaf_of(version.tile)
   edit bucket = @buckets.get_or_insert(leaf, Bucket.new())
-  stamp = bucket.write(@id, version)
+  stamp = bucket.write(@disk, version)
   @index.update(leaf, bucket)
   stamp
 }

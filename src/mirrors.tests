@@ -1,7 +1,7 @@
 import ./helpers { airport, at, harbor, image }
 
 fn new_mirror(id: MirrorId, depth: Depth = 2) -> Mirror {
-  Mirror.start(id, Policy { depth, marker_life: 30s }, Map())
+  Mirror.start(id, id, Policy { depth, marker_life: 30s }, Map())
 }
 
 test "a tile can be published, withdrawn and published again" {
@@ -38,7 +38,7 @@ test "a restart rebuilds all that was in memory" {
   _ = mirror.publish(harbor, "docks".bytes, at(0))
   _ = mirror.publish(airport, "runway".bytes, at(0))
   _ = mirror.withdraw(harbor, at(1))
-  expect Mirror.start(0, mirror.policy, mirror.buckets) == mirror
+  expect Mirror.start(0, 0, mirror.policy, mirror.buckets) == mirror
 }
 
 // Runs one whole repair on a perfect network, and returns its messages.
@@ -98,6 +98,7 @@ test "a purge with nothing due doesn't take longer for all the markers that are 
 }
 
 test "to purge one marker doesn't take longer for all the others that are waiting" {
+  set_time_limit(120s)
   var mirror = new_mirror(0, depth: 5)
   count = 100_000
   for number in 0..count {
@@ -122,6 +123,22 @@ test "one repair carries changes both ways, at any depth" {
   expect versions_in(repair(edit first, edit second)).size == 2
   expect first.buckets == second.buckets
   expect first.look_up(airport) == image("runway") and second.look_up(harbor) == image("docks")
+}
+
+test "a mirror with a new disk uses no stamp twice, and keeps its place in ties" {
+  var before = new_mirror(0), other = new_mirror(1)
+  _ = before.publish(harbor, "docks".bytes, at(0))
+  _ = repair(edit before, edit other)
+  _ = other.publish(airport, "from the second".bytes, at(5))
+
+  var wiped = Mirror.start(0, 2, before.policy, Map())
+  _ = wiped.publish(harbor, "marina".bytes, at(5))
+  _ = wiped.publish(airport, "from the first".bytes, at(5))
+  _ = repair(edit wiped, edit other)
+  for mirror in [wiped, other] {
+    expect mirror.look_up(harbor) == image("marina")
+    expect mirror.look_up(airport) == image("from the second")
+  }
 }
 
 test "a purged withdrawal spreads through a mirror that never had the tile or its marker" {

@@ -49,7 +49,7 @@ test "mirrors show what the model does, in any order of writes, purges, restarts
   var rng = random.new(seed)
   policy = Policy { depth: rng.below(2), marker_life: marker_life * 1s }
   pool = [Tile { zoom: 0, x: 0, y: 0 }, Tile { zoom: 1, x: 0, y: 1 }, Tile { zoom: 9, x: 7, y: 7 }]
-  var real = List.filled_by(mirror_count, id => Mirror.start(id, policy, Map()))
+  var real = List.filled_by(mirror_count, id => Mirror.start(id, id, policy, Map()))
   var model = List.filled(mirror_count, Knowledge {})
   var history = List<Write>(), network = List<Letter>()
 
@@ -87,7 +87,7 @@ test "mirrors show what the model does, in any order of writes, purges, restarts
 
         model[id].purged.add_all(due)
       }
-      4 => real[id] = Mirror.start(id, policy, real[id].buckets)
+      4 => real[id] = Mirror.start(id, id, policy, real[id].buckets)
       5 | 6 => {
         to = (id + 1 + rng.below(mirror_count - 1)) % mirror_count
         network.push(Letter {

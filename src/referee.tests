@@ -74,7 +74,7 @@ test "no marker or old copy may be left at the end" {
 }
 
 fn mirror_with_harbor() -> Mirror {
-  var mirror = Mirror.start(0, Policy { depth: 1, marker_life: 30s }, Map())
+  var mirror = Mirror.start(0, 0, Policy { depth: 1, marker_life: 30s }, Map())
   _ = mirror.publish(harbor, "docks".bytes, at(0))
   mirror
 }

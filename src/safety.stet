@@ -6,11 +6,14 @@
 // any mirror, any number of times, at any later moment or never. A crashed mirror is one that takes
 // no steps until it restarts, and each step may have any time on its clock.
 //
+// Mirrors are listed by their disks. To wipe one is to add it again with a new disk, after which
+// the old one takes no more steps, and nor does a mirror that's gone.
+//
 // The mirrors work on the whole map, and the claims follow one leaf of it, which may be any.
 import ./buckets { Version }
 import ./digests { Branch }
 import ./mirrors { Message, Mirror, Policy }
-import ./stamps { MirrorId, Stamp }
+import ./stamps { DiskId, MirrorId, Stamp }
 import ./tiles { Tile }
 
 // The later write replaced or withdrew the earlier one.
@@ -75,7 +78,7 @@ pub type World {
   pub readonly history: History,
 }
   claim every id, mirror in @mirrors {
-    mirror.id == id and mirror.policy.depth == @history.leaf.level
+    mirror.disk == id and mirror.policy.depth == @history.leaf.level
   }
   claim every mirror in @mirrors { @history.bears_out(mirror) }
   claim every message in @network { @history.bears_out_message(message) }
@@ -85,7 +88,7 @@ pub type World {
 
   // No mirror forgets that it has heard of a write, even in a restart.
   claim every method {
-    @mirrors.size == old @mirrors.size
+    @mirrors.size >= old @mirrors.size
       and @history.leaf == old @history.leaf
       and every id, before in old @mirrors {
         every stamp: Stamp {
@@ -103,7 +106,7 @@ pub type World {
 
 // No new tile is lost: until it's released, its author holds it, and so does anyone who hears of
 // it. Their readers get an image of that tile, which is this one unless it has a rival.
-pub proof fn nothing_is_lost(world: World, stamp: Stamp, id: MirrorId) {
+pub proof fn nothing_is_lost(world: World, stamp: Stamp, id: DiskId) {
   spec leaf = world.history.leaf
 
   require world.history.written.has(stamp), not world.history.released.has(stamp)
@@ -118,7 +121,7 @@ pub proof fn nothing_is_lost(world: World, stamp: Stamp, id: MirrorId) {
 
 // A withdrawn tile never comes back: a mirror that has ever heard of the withdrawal doesn't hold
 // the image, whether or not it ever held the marker, and whether or not anyone still does.
-pub proof fn nothing_comes_back(world: World, overwrite: Overwrite, id: MirrorId) {
+pub proof fn nothing_comes_back(world: World, overwrite: Overwrite, id: DiskId) {
   spec leaf = world.history.leaf
 
   require world.history.overwrites.has(overwrite)
@@ -131,15 +134,22 @@ pub fn World.new(size: Size, policy: Policy, leaf: Branch) -> World {
   require leaf.level == policy.depth
 
   World {
-    mirrors: List.filled_by(size, id => Mirror.start(id, policy, Map())),
+    mirrors: List.filled_by(size, id => Mirror.start(id, id, policy, Map())),
     network: [],
     history: History { leaf },
   }
 }
 
+// A mirror joins, or starts again after a wipe.
+pub fn World.add_disk(edit self, id: MirrorId, policy: Policy) {
+  require policy.depth == @history.leaf.level
+
+  @mirrors.push(Mirror.start(id, @mirrors.size, policy, Map()))
+}
+
 // A publisher updates or withdraws a tile. Returns none if a withdrawal is refused.
-pub fn World.write(edit self, id: MirrorId, version: Version) -> Stamp? {
-  require id < @mirrors.size
+pub fn World.write(edit self, id: DiskId, version: Version) -> Stamp? {
+  require id < @mirrors.size, version.written_by == @mirrors[id].id
 
   // No stamp is used twice, so a new tile can't be mistaken for a withdrawn one.
   claim if result is some(stamp) and (old @mirrors)[id].leaf_of(version.tile) == @history.leaf {
@@ -191,7 +201,9 @@ fn note_overwrites(edit overwrites: Set<Overwrite>, overwritten: Set<Stamp>, lat
 }
 
 fn carry_out(edit mirror: Mirror, version: Version) -> Stamp? {
-  claim mirror.id == old mirror.id and mirror.policy == old mirror.policy
+  require version.written_by == mirror.id
+
+  claim mirror.disk == old mirror.disk and mirror.policy == old mirror.policy
   claim if result is some(stamp) {
     mirror.has_written(old mirror, version, stamp)
   } else {
@@ -204,7 +216,7 @@ fn carry_out(edit mirror: Mirror, version: Version) -> Stamp? {
   }
 }
 
-fn World.stamps_where(self, id: MirrorId, is_wanted: fn(Version) -> Bool) -> Set<Stamp> {
+fn World.stamps_where(self, id: DiskId, is_wanted: fn(Version) -> Bool) -> Set<Stamp> {
   claim every stamp: Stamp {
     result.has(stamp) == (@mirrors[id].held(@history.leaf, stamp) is some(held) and is_wanted(held))
   }
@@ -213,7 +225,7 @@ fn World.stamps_where(self, id: MirrorId, is_wanted: fn(Version) -> Bool) -> Set
   Set.of(bucket.versions.filter((_, held) => is_wanted(held)).keys())
 }
 
-pub fn World.purge(edit self, id: MirrorId, now: Moment) {
+pub fn World.purge(edit self, id: DiskId, now: Moment) {
   require id < @mirrors.size
 
   cutoff = now - @mirrors[id].policy.marker_life
@@ -223,27 +235,27 @@ pub fn World.purge(edit self, id: MirrorId, now: Moment) {
 }
 
 // A mirror may come back with another life for its markers.
-pub fn World.restart(edit self, id: MirrorId, marker_life: Duration) {
+pub fn World.restart(edit self, id: DiskId, marker_life: Duration) {
   require id < @mirrors.size
 
-  @mirrors[id] =
-    Mirror.start(id, Policy { ..@mirrors[id].policy, marker_life }, @mirrors[id].buckets)
+  policy = Policy { ..@mirrors[id].policy, marker_life }
+  @mirrors[id] = Mirror.start(@mirrors[id].id, id, policy, @mirrors[id].buckets)
 }
 
-pub fn World.begin_repair(edit self, id: MirrorId) {
+pub fn World.begin_repair(edit self, id: DiskId) {
   require id < @mirrors.size
 
   @network.push(@mirrors[id].begin_repair())
 }
 
-pub fn World.deliver(edit self, position: Size, to: MirrorId) {
+pub fn World.deliver(edit self, position: Size, to: DiskId) {
   require position < @network.size, to < @mirrors.size
 
   replies = @hand_over(@network[position], to) catch _ { return }
   @network.append(replies)
 }
 
-fn World.hand_over(edit self, message: Message, to: MirrorId) -> List<Message> {
+fn World.hand_over(edit self, message: Message, to: DiskId) -> List<Message> {
   proved require to < @mirrors.size
     and @history.bears_out_message(message)
     and @history.is_heeded_in(message)
@@ -258,7 +270,7 @@ fn World.hand_over(edit self, message: Message, to: MirrorId) -> List<Message> {
 }
 
 // An ask and the replies to it, with nothing in between, leave two mirrors with the same versions.
-pub fn World.exchange(edit self, asker: MirrorId, other: MirrorId, ask: Message) {
+pub fn World.exchange(edit self, asker: DiskId, other: DiskId, ask: Message) {
   proved require asker < @mirrors.size and other < @mirrors.size and asker != other
   proved require @mirrors[asker].is_descent(ask, @history.leaf)
 
@@ -271,7 +283,7 @@ pub fn World.exchange(edit self, asker: MirrorId, other: MirrorId, ask: Message)
 // A repair finds the leaf if the two mirrors differ there, and leaves them with the same versions
 // and showing the same tiles. This follows the messages that lead to the leaf, with none lost and
 // nothing in between.
-pub fn World.repair(edit self, first: MirrorId, second: MirrorId) {
+pub fn World.repair(edit self, first: DiskId, second: DiskId) {
   proved require first < @mirrors.size and second < @mirrors.size and first != second
   proved require @mirrors[first].has_no_collision(@mirrors[second], @history.leaf)
 
@@ -291,14 +303,14 @@ pub fn World.repair(edit self, first: MirrorId, second: MirrorId) {
 
 // Descends from the root. Returns the ask for the leaf and who sends it, or none if the repair
 // stops short.
-fn find_leaf(first: Mirror, second: Mirror, leaf: Branch) -> (MirrorId, Message)? {
+fn find_leaf(first: Mirror, second: Mirror, leaf: Branch) -> (DiskId, Message)? {
   proved require first.policy.depth == leaf.level and second.policy.depth == leaf.level
   proved require first.has_no_collision(second, leaf)
 
   claim succeeds
     and if result is some((asker, ask)) {
-      (asker == first.id and first.is_descent(ask, leaf))
-        or (asker == second.id and second.is_descent(ask, leaf))
+      (asker == first.disk and first.is_descent(ask, leaf))
+        or (asker == second.disk and second.is_descent(ask, leaf))
     } else {
       first.has_same_stamps(second, leaf)
     }
@@ -323,7 +335,7 @@ fn find_leaf(first: Mirror, second: Mirror, leaf: Branch) -> (MirrorId, Message)
     is_from_first = not is_from_first
   }
 
-  (if is_from_first { first.id } else { second.id }, message)
+  (if is_from_first { first.disk } else { second.disk }, message)
 }
 
 // Hands a compare to a mirror, and picks out the reply that descends into one branch.

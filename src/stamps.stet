@@ -1,16 +1,20 @@
 // Stamps name writes, and a version vector says which of them a mirror has heard of.
 
+// A mirror's place in the order that they were named.
 pub type MirrorId = Size
 
-// A mirror numbers its own writes to each bucket from 1, so within a bucket no two writes have the
+// A wiped mirror has forgotten which serials it used, so it writes under a new number.
+pub type DiskId = Size
+
+// Each disk numbers its own writes to each bucket from 1, so within a bucket no two writes have the
 // same stamp.
-pub data Stamp { author: MirrorId, serial: Int } where serial >= 1
+pub data Stamp { author: DiskId, serial: Int } where serial >= 1
 
 pub Stamp is Ordered
 
 // A version vector: a set of stamps that's stored as the latest serial of each author. Its size
-// depends on the number of mirrors, and not on how many tiles were ever written or withdrawn.
-pub type Seen { pub readonly latest: Map<MirrorId, Int> = Map() }
+// depends on the number of disks, and not on how many tiles were ever written or withdrawn.
+pub type Seen { pub readonly latest: Map<DiskId, Int> = Map() }
   claim every _, serial in @latest { serial >= 1 }
 
 pub fn Seen.new() -> Seen {
@@ -21,10 +25,10 @@ pub fn Seen.new() -> Seen {
 
 pub fn Seen.has(self, stamp: Stamp) -> Bool { stamp.serial <= @latest_of(stamp.author) }
 
-fn Seen.latest_of(self, author: MirrorId) -> Int { @latest.get(author) else 0 }
+fn Seen.latest_of(self, author: DiskId) -> Int { @latest.get(author) else 0 }
 
 // Adds a stamp for the author's next write, and returns it.
-pub fn Seen.issue(edit self, author: MirrorId) -> Stamp {
+pub fn Seen.issue(edit self, author: DiskId) -> Stamp {
   claim result.author == author and not (old self).has(result)
   claim every stamp: Stamp { @has(stamp) == ((old self).has(stamp) or stamp == result) }
 
@@ -37,7 +41,7 @@ pub fn Seen.add_all(edit self, other: Seen) {
   claim every stamp: Stamp { @has(stamp) == ((old self).has(stamp) or other.has(stamp)) }
 
   for author, serial in other.latest {
-    invariant every id: MirrorId {
+    invariant every id: DiskId {
       @latest_of(id)
         == if _rest.has(id) {
           (old self).latest_of(id)
@@ -54,7 +58,7 @@ pub fn Seen.add_all(edit self, other: Seen) {
 pub proof fn Seen.is_set_by_its_stamps(self, other: Seen) {
   require every stamp: Stamp { @has(stamp) == other.has(stamp) }
 
-  claim every id: MirrorId { @latest.get(id) == other.latest.get(id) } by {
+  claim every id: DiskId { @latest.get(id) == other.latest.get(id) } by {
     if @latest.get(id) is some(serial) { prove other.has(Stamp { author: id, serial }) }
     if other.latest.get(id) is some(serial) { prove @has(Stamp { author: id, serial }) }
   }

@@ -164,7 +164,7 @@ proof fn spelling_is_faithful(first: Bucket, second: Bucket) {
       spelled(held_stamps(second)),
     )
     reads_back(held_stamps(first), [], held_stamps(second), [])
-    prove every id: MirrorId { first.seen.latest.get(id) == second.seen.latest.get(id) }
+    prove every id: DiskId { first.seen.latest.get(id) == second.seen.latest.get(id) }
   }
 }
 
