@@ -58,7 +58,7 @@ fn repair(edit first: Mirror, edit second: Mirror) -> List<Message> {
 fn versions_in(messages: [Message]) -> List<Version> {
   messages.flat_map(message => match message {
     :offer(_, patch) | :finish(_, patch) => patch.news.values()
-    :compare(_) | :ask(_, _) => List<Version>()
+    :compare(_) | :ask(_, _) | :poll(_) | :tell(_) => List<Version>()
   })
 }
 

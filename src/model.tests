@@ -32,7 +32,7 @@ data Letter { from: Int, to: Int, message: Message, knowledge: Knowledge }
 fn Knowledge.learn(edit self, letter: Letter, history: [Write], depth: digests.Depth) {
   leaf = match letter.message {
     :offer(patched, _) | :finish(patched, _) => patched
-    :compare(_) | :ask(_, _) => return
+    :compare(_) | :ask(_, _) | :poll(_) | :tell(_) => return
   }
 
   for id in letter.knowledge.heard {

@@ -40,8 +40,8 @@ pub data Traffic {
 fn Traffic.count(edit self, message: Message) {
   @sent += 1
   match message {
-    :compare(digests) => @fingerprints += digests.size
-    :ask(_, _) => {}
+    :compare(digests) | :tell(digests) => @fingerprints += digests.size
+    :ask(_, _) | :poll(_) => {}
     :offer(_, patch) | :finish(_, patch) => @images += patch.image_count()
   }
 }

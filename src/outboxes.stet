@@ -6,8 +6,14 @@ import ./digests { Branch }
 import ./mirrors { Message }
 import ./stamps { MirrorId }
 
-// One step of a repair. A compare is known by the first branch that it lists.
-type Topic = compare(Branch?) | ask(Branch) | offer(Branch) | finish(Branch)
+// One step of a repair. A message that lists branches is known by the first.
+type Topic =
+  | compare(Branch?)
+  | ask(Branch)
+  | offer(Branch)
+  | finish(Branch)
+  | poll(Branch?)
+  | tell(Branch?)
 
 fn topic_of(message: Message) -> Topic {
   match message {
@@ -15,6 +21,8 @@ fn topic_of(message: Message) -> Topic {
     :ask(leaf, _) => :ask(leaf)
     :offer(leaf, _) => :offer(leaf)
     :finish(leaf, _) => :finish(leaf)
+    :poll(branches) => :poll(branches.first())
+    :tell(digests) => :tell(digests.first()?.branch)
   }
 }
 

@@ -15,6 +15,8 @@ test "each step about each branch goes to each peer, but only once" {
         :ask(branch, Seen.new()),
         :offer(branch, patch),
         :finish(branch, patch),
+        :poll([branch]),
+        :tell([Digest { branch, fingerprint: [0; 32] }]),
       ] {
         for peer in 0..2 { expect outbox.admit(peer, reply) == is_first }
       }

@@ -128,7 +128,13 @@ pub fn inspect_replies(mirror: Mirror, heard: Message, replies: [Message]) {
     match (heard, reply) {
       (:compare(theirs), :compare(ours)) if are_children(ours, branch) =>
         inspect_descent(mirror, theirs, branch)
-      (:compare(theirs), :ask(_, _)) => inspect_descent(mirror, theirs, branch)
+      (:compare(theirs) | :tell(theirs), :ask(_, _)) => inspect_descent(mirror, theirs, branch)
+      (:tell(theirs), :poll(deeper)) => {
+        for parent in Set.of(deeper.map(child => child.parent() else digests.root)) {
+          inspect_descent(mirror, theirs, parent)
+        }
+      }
+      (:poll(asked), :tell(ours)) if ours.map(digest => digest.branch) == asked => {}
       (:ask(leaf, seen), :offer(_, patch)) if leaf == branch =>
         inspect_patch(mirror.id, seen, patch)
       (:offer(leaf, theirs), :finish(_, patch)) if leaf == branch =>
@@ -141,7 +147,8 @@ pub fn inspect_replies(mirror: Mirror, heard: Message, replies: [Message]) {
 // The branch that a reply descends into, or the leaf that it repairs.
 fn subject_of(reply: Message) -> Branch {
   match reply {
-    :compare(ours) => ours.first()?.branch.parent() else digests.root
+    :compare(ours) | :tell(ours) => ours.first()?.branch.parent() else digests.root
+    :poll(branches) => branches.first()?.parent() else digests.root
     :ask(leaf, _) | :offer(leaf, _) | :finish(leaf, _) => leaf
   }
 }

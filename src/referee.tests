@@ -98,6 +98,17 @@ test "a mirror may descend only into a branch whose fingerprint it was sent, and
   expect inspect_replies(mirror, :compare([elsewhere]), [reply]) fails needless
 }
 
+test "a survey may descend only into a branch that it disputes, too" {
+  mirror = mirror_with_harbor()
+  leaf = mirror.leaf_of(harbor)
+  (branch, reply) = each((root, Message.poll(root.children())), (leaf, mirror.descend(leaf)))
+  ours = mirror.digest(branch)
+  inspect_replies(mirror, :tell([other_than(ours)]), [reply])
+
+  needless = Violation { mirror: 0, place: :branch(branch), offense: :needless_descent }
+  expect inspect_replies(mirror, :tell([ours]), [reply]) fails needless
+}
+
 test "a patch may not carry a version that the peer said it had seen" {
   mirror = mirror_with_harbor()
   leaf = mirror.leaf_of(harbor)
@@ -120,6 +131,7 @@ test "a reply may not skip a step, change the subject or go on after the finish"
   (heard, reply) = each(
     (disputed, Message.offer(leaf, patch)),
     (disputed, mirror.begin_repair()),
+    (Message.poll([root]), Message.tell([mirror.digest(leaf)])),
     (Message.ask(root, Seen.new()), Message.offer(leaf, patch)),
     (Message.offer(root, patch), Message.finish(leaf, patch)),
     (Message.finish(leaf, patch), Message.finish(leaf, patch)),

@@ -9,24 +9,36 @@ part of mirrors
 //
 // Neither side remembers a conversation, so there's nothing to time out or to resume after a crash.
 // If a message is lost, the next repair finds whatever still differs.
+//
+// `poll` and `tell` are for a mirror that has to know how far its repairs have got. See surveys.
 pub type Message =
   | compare(List<Digest>)
   | ask(Branch, Seen)
   | offer(Branch, Patch)
   | finish(Branch, Patch)
+  | poll(List<Branch>)
+  | tell(List<Digest>)
 
 pub data Digest { branch: Branch, fingerprint: Fingerprint }
 
 pub Message is Shown {
   fn text(self) -> Text {
     match self {
-      :compare([only]) => "compare {only.branch}"
-      :compare([first, .., last]) => "compare {first.branch} to {last.branch}"
-      :compare([]) => "compare nothing"
+      :compare(listed) => "compare {outline(listed.map(digest => digest.branch))}"
       :ask(leaf, _) => "ask {leaf}"
       :offer(leaf, patch) => "offer {leaf}: {summarize(patch)}"
       :finish(leaf, patch) => "finish {leaf}: {summarize(patch)}"
+      :poll(branches) => "poll {outline(branches)}"
+      :tell(listed) => "tell {outline(listed.map(digest => digest.branch))}"
     }
+  }
+}
+
+fn outline(branches: [Branch]) -> Text {
+  match branches {
+    [only] => "{only}"
+    [first, .., last] => "{first} to {last}"
+    [] => "nothing"
   }
 }
 
@@ -191,7 +203,10 @@ pub spec fn Mirror.are_replies(self, replies: [Message], message: Message) -> Bo
         and leaf == offered
         and @is_patch_for(patch, leaf, theirs.seen)
     }
-    :finish(_, _) => replies.is_empty()
+    :poll(branches) => replies is [:tell(ours)]
+      and ours.size == branches.size
+      and every at, digest in ours { digest == @digest(branches[at]) }
+    :finish(_, _) | :tell(_) => replies.is_empty()
   }
 }
 
@@ -203,7 +218,7 @@ pub type NotALeaf {}
 pub fn Mirror.receive(edit self, message: Message) -> List<Message> {
   // Only a patch changes a mirror, and one that's refused changes nothing that it knows.
   claim match message {
-    :compare(_) | :ask(_, _) => succeeds and identical(self, old self)
+    :compare(_) | :ask(_, _) | :poll(_) | :tell(_) => succeeds and identical(self, old self)
     :offer(leaf, patch) | :finish(leaf, patch) => if (old self).can_apply(leaf, patch) {
       succeeds and @has_applied(old self, leaf, patch)
     } else {
@@ -238,6 +253,8 @@ pub fn Mirror.receive(edit self, message: Message) -> List<Message> {
       @apply(leaf, patch)
       []
     }
+    :poll(branches) => [:tell(branches.map(branch => @digest(branch)))]
+    :tell(_) => []
   }
 }
 
@@ -247,7 +264,7 @@ fn Mirror.compare(self, theirs: [Digest]) -> List<Message> {
   theirs.filter(digest => digest != @digest(digest.branch)).map(digest => @descend(digest.branch))
 }
 
-fn Mirror.descend(self, branch: Branch) -> Message {
+pub fn Mirror.descend(self, branch: Branch) -> Message {
   claim @is_descent(result, branch)
 
   if branch.level < @policy.depth {

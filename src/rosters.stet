@@ -1,0 +1,40 @@
+// The list of members, which all mirrors know at once. It says nothing of what any of them has
+// heard.
+import ./mirrors
+import ./stamps { DiskId, MirrorId }
+
+// Counts the changes to the list. Each message says which edition it was sent under, and a new disk
+// is numbered by the edition that brings it in.
+pub type Edition = Size
+
+data Seat { disk: DiskId }
+
+pub type Roster {
+  pub readonly edition: Edition,
+  pub readonly members: List<MirrorId>,  // In the order that they were named.
+  seats: List<Seat>,                     // One for each mirror that was ever named.
+}
+
+pub fn Roster.new(size: Size) -> Roster {
+  Roster {
+    edition: size,
+    members: List.filled_by(size, id => id),
+    seats: List.filled_by(size, id => Seat { disk: id }),
+  }
+}
+
+pub fn Roster.disk_of(self, id: MirrorId) -> DiskId { @seats[id].disk }
+
+pub fn Roster.join(edit self) -> MirrorId {
+  id = @seats.size
+  @edition += 1
+  @seats.push(Seat { disk: @edition })
+  @members.push(id)
+  id
+}
+
+// The member that this one begins a repair with in a round.
+pub fn Roster.partner(self, id: MirrorId, round: Size) -> MirrorId {
+  position = @members.partition_point(member => member < id)
+  @members[mirrors.partner(position, @members.size, round)]
+}

@@ -1,0 +1,78 @@
+import ./digests { Depth }
+import ./helpers { airport, at, harbor, image }
+import ./mirrors { Policy }
+
+fn new_mirror(id: MirrorId, depth: Depth = 2) -> Mirror {
+  Mirror.start(id, id, Policy { depth, marker_life: 30s }, Map())
+}
+
+// Runs a round's polls of one peer on a perfect network, and returns all of the messages. `meddle`
+// gets the peer before each of its turns.
+fn Survey.talk(
+  edit self,
+  edit mirror: Mirror,
+  edit peer: Mirror,
+  meddle: fn(edit Mirror),
+) -> List<Message> {
+  var all = List<Message>()
+  var outgoing = @polls(peer.id).filter(((to, _)) => to == peer.id).map(((_, poll)) => poll)
+  while not outgoing.is_empty() {
+    meddle(edit peer)
+    var incoming = List<Message>()
+    for message in outgoing { incoming.append(peer.receive(message)) }
+    all.append(replace(edit outgoing, []))
+    for message in incoming { outgoing.append(@receive(edit mirror, peer.id, message)) }
+    all.append(incoming)
+  }
+
+  all
+}
+
+test "to check a peer that has the same takes one fingerprint, and each peer has to be checked" {
+  var survey = Survey.to_fill(), mirror = new_mirror(0)
+  for id in 1..3 {
+    expect not survey.is_over(0, Roster.new(3))
+    var peer = new_mirror(id)
+    expect survey.talk(edit mirror, edit peer, _ => {})
+      == [Message.poll([digests.root]), :tell([peer.digest(digests.root)])]
+  }
+
+  expect survey.is_over(0, Roster.new(3)) and survey.polls(1).is_empty()
+}
+
+test "one difference costs one path, even if its marker was purged" {
+  depth = each(0, 1, 2, 15)
+  var survey = Survey.to_fill(), mirror = new_mirror(0, depth), peer = new_mirror(1, depth)
+  _ = peer.publish(harbor, "docks".bytes, at(0))
+  _ = Survey.to_fill().talk(edit mirror, edit peer, _ => {})
+  expect mirror.look_up(harbor) == image("docks")
+
+  _ = peer.withdraw(harbor, at(0))
+  _ = peer.purge(at(30))
+  messages = survey.talk(edit mirror, edit peer, _ => {})
+  expect messages.count(message => message is :poll(_)) == 1 + depth
+  expect messages.count(message => message is :ask(_, _)) == 1
+  expect survey.is_done_with(1) and mirror.look_up(harbor) is none
+}
+
+test "a mirror catches up with a peer that writes between every two messages" {
+  depth = each(0, 1, 3)
+  var survey = Survey.to_fill(), mirror = new_mirror(0, depth), peer = new_mirror(1, depth)
+  _ = peer.publish(harbor, "docks".bytes, at(0))
+  _ = survey.talk(edit mirror, edit peer, (edit busy) => {
+    _ = busy.publish(airport, "runway".bytes, at(1))
+  })
+
+  expect survey.is_done_with(1) and mirror.look_up(harbor) == image("docks")
+}
+
+test "a leaf that differs stays open until its patch arrives" {
+  var survey = Survey.to_fill(), mirror = new_mirror(0, depth: 0), peer = new_mirror(1, depth: 0)
+  _ = peer.publish(harbor, "docks".bytes, at(0))
+  _ = survey.polls(1)
+  [ask] = survey.receive(edit mirror, 1, :tell([peer.digest(digests.root)])) else panic("it asks")
+  expect not survey.is_done_with(1)
+
+  _ = survey.receive(edit mirror, 1, peer.receive(ask)[0])
+  expect survey.is_done_with(1)
+}
