@@ -7,7 +7,9 @@ import ./mirrors { Message, Mirror, Policy, Saved }
 import ./network { Faults, Network, Packet, Span }
 import ./outboxes { Outbox }
 import ./referee { Referee, Violation }
+import ./rosters { Roster }
 import ./stamps { MirrorId, Stamp }
+import ./surveys { Survey }
 import ./tiles { Tile }
 
 // Each mirror purges and begins a repair once in this time.
@@ -20,10 +22,22 @@ pub type Names = List<Text> where it.size >= 2
 
 type State = running(Mirror) | crashed(Saved)
 
-data Node { state: State, clock_at_start: Moment, outbox: Outbox = Outbox.new() }
+data Node {
+  state: State,
+  clock_at_start: Moment,
+  outbox: Outbox = Outbox.new(),
+  survey: Survey? = none,  // It has one while it's filling.
+}
+
+pub table Status | refusal: Refusal? {
+  serving        | none
+  filling        | :filling
+  down           | :down
+}
 
 pub table Refusal     | description: Str {
   down                | "the mirror is down"
+  filling             | "the mirror is filling"
   already_running     | "the mirror is already running"
   nothing_to_withdraw | "the mirror has no image of that tile"
 }
@@ -33,9 +47,13 @@ pub type Cluster {
   pub readonly now: Duration = 0s,
   pub readonly network: Network,
   pub readonly referee: Referee,
+  pub readonly roster: Roster,
   setup: Setup,
   nodes: List<Node>,
-  turns_taken: Size = 0,
+  clock_rng: random.Rng,  // Sets the clocks of mirrors that join.
+  round: Size = 0,
+  turn: MirrorId = 0,
+  turn_count: Size,  // A mirror that joins has its first turn in the next round.
 }
 
 pub fn Cluster.new(names: Names, setup: Setup) -> Cluster {
@@ -49,8 +67,11 @@ pub fn Cluster.new(names: Names, setup: Setup) -> Cluster {
     names,
     network: Network.new(setup.faults, rng),
     referee: Referee.new(names.size),
+    roster: Roster.new(names.size),
     setup,
     nodes,
+    clock_rng: random.stream(setup.seed, 2),
+    turn_count: names.size,
   }
 }
 
@@ -59,18 +80,35 @@ pub fn Cluster.mirror(self, id: MirrorId) -> edit Mirror? {
   if edit @nodes[id].state is :running(mirror) { mirror } else { none }
 }
 
+pub fn Cluster.status(self, id: MirrorId) -> Status {
+  if @mirror(id) is none { return :down }
+  if @nodes[id].survey is none { :serving } else { :filling }
+}
+
+fn Cluster.refuse_unless_serving(self, id: MirrorId) {
+  if @status(id).refusal is some(refusal) { fail refusal }
+}
+
+// Returns what a reader gets.
+pub fn Cluster.look_up(self, id: MirrorId, tile: Tile) -> Content? {
+  @refuse_unless_serving(id)
+  (@mirror(id) else panic("it's serving")).look_up(tile)
+}
+
 fn Cluster.clock(self, id: MirrorId) -> Moment { @nodes[id].clock_at_start + @now }
 
 pub fn Cluster.publish(edit self, id: MirrorId, tile: Tile, image: Image) {
+  @refuse_unless_serving(id)
   now = @clock(id)
-  edit mirror = @mirror(id) else fail Refusal.down
+  edit mirror = @mirror(id) else panic("it's serving")
   stamp = mirror.publish(tile, image, now)
   @record(id, stamp, Version { tile, content: :image(image), written_at: now, written_by: id })
 }
 
 pub fn Cluster.withdraw(edit self, id: MirrorId, tile: Tile) {
+  @refuse_unless_serving(id)
   now = @clock(id)
-  edit mirror = @mirror(id) else fail Refusal.down
+  edit mirror = @mirror(id) else panic("it's serving")
   stamp = mirror.withdraw(tile, now) else fail Refusal.nothing_to_withdraw
   @record(id, stamp, Version { tile, content: :marker, written_at: now, written_by: id })
 }
@@ -94,7 +132,19 @@ pub fn Cluster.crash(edit self, id: MirrorId) {
 
 pub fn Cluster.restart(edit self, id: MirrorId) {
   :crashed(saved) = @nodes[id].state else fail Refusal.already_running
-  @nodes[id].state = :running(Mirror.start(id, id, @setup.policy, saved))
+  @nodes[id].state = :running(Mirror.start(id, @roster.disk_of(id), @setup.policy, saved))
+}
+
+pub fn Cluster.join(edit self, name: Text) {
+  id = @roster.join()
+  @names.push(name)
+  @nodes.push(Node {
+    state: :running(Mirror.start(id, @roster.disk_of(id), @setup.policy, Map())),
+    clock_at_start: Moment.epoch() + network.random_span(edit @clock_rng, @setup.skew),
+    survey: Survey.to_fill(),
+  })
+
+  @referee.begin_filling(id)
 }
 
 // Cuts these mirrors off from the rest, in place of any earlier split.
@@ -106,14 +156,19 @@ pub fn Cluster.run_for(edit self, span: Duration) {
   end = @now + span
   loop {
     // The mirrors' turns are spread evenly over each round.
-    next_turn = round_length * (@turns_taken + 1) / @nodes.size
+    next_turn = round_length * @round + round_length * (@turn + 1) / @turn_count
     if @network.land(min(next_turn, end)) is some(flight) {
       @now = flight.arrival
       @deliver(flight.packet)
     } else if next_turn <= end {
       @now = next_turn
-      @take_turn(@turns_taken % @nodes.size, @turns_taken / @nodes.size)
-      @turns_taken += 1
+      @take_turn(@turn)
+      @turn += 1
+      if @turn == @turn_count {
+        @round += 1
+        @turn = 0
+        @turn_count = @nodes.size
+      }
     } else {
       @now = end
       return
@@ -121,7 +176,7 @@ pub fn Cluster.run_for(edit self, span: Duration) {
   }
 }
 
-fn Cluster.take_turn(edit self, id: MirrorId, round: Size) {
+fn Cluster.take_turn(edit self, id: MirrorId) {
   now = @clock(id)
   @nodes[id].outbox = Outbox.new()
   edit mirror = @mirror(id) else return
@@ -132,7 +187,11 @@ fn Cluster.take_turn(edit self, id: MirrorId, round: Size) {
     @inspect(id, leaf)
   }
 
-  @send(Packet { from: id, to: mirrors.partner(id, @nodes.size, round), message })
+  partner = @roster.partner(id, @round)
+  @send(id, partner, message)
+
+  edit survey = @nodes[id].survey else return
+  for (peer, poll) in survey.polls(partner) { @send(id, peer, poll) }
 }
 
 fn Cluster.deliver(edit self, packet: Packet) {
@@ -143,8 +202,13 @@ fn Cluster.deliver(edit self, packet: Packet) {
   }
 
   @trace_packet("->", packet)
-  edit mirror = @mirror(packet.to) else panic("it's running")
-  replies = mirror.receive(packet.message) catch _ {
+  edit node = @nodes[packet.to]
+  :running(mirror) = edit node.state else panic("it's running")
+  replies = (if edit node.survey is some(survey) {
+    survey.receive(edit mirror, packet.from, packet.message)
+  } else {
+    mirror.receive(packet.message)
+  }) catch _ {
     panic("patches go to the mirror that asked for them, and it forgets nothing")
   }
 
@@ -152,12 +216,24 @@ fn Cluster.deliver(edit self, packet: Packet) {
   if packet.message is :offer(leaf, _) | :finish(leaf, _) { @inspect(packet.to, leaf) }
   for message in take replies {
     if @nodes[packet.to].outbox.admit(packet.from, message) {
-      @send(Packet { from: packet.to, to: packet.from, message })
+      @send(packet.to, packet.from, message)
     }
+  }
+
+  if @nodes[packet.to].survey is some(survey) and survey.is_over(packet.to, @roster) {
+    @begin_serving(packet.to)
   }
 }
 
-fn Cluster.send(edit self, packet: Packet) {
+fn Cluster.begin_serving(edit self, id: MirrorId) {
+  @nodes[id].survey = none
+  if @setup.is_traced { @announce("  {@names[id]} is serving") }
+  :running(mirror) = @nodes[id].state else panic("it has just had a message")
+  @referee.end_filling(mirror)
+}
+
+fn Cluster.send(edit self, from: MirrorId, to: MirrorId, take message: Message) {
+  packet = Packet { from, to, message }
   if not @network.send(@now, packet) { @trace_packet("-x", packet) }
 }
 
@@ -170,9 +246,12 @@ fn Cluster.trace_packet(self, arrow: Str, packet: Packet) {
 // The mirrors still differed, or held markers, long after the last thing that could explain it.
 pub type NeverSettled {}
 
-// Pauses the network's faults until the running mirrors on each side of any split agree. Messages
-// that were delayed earlier may still be on their way. Returns how long it took.
-pub fn Cluster.settle(edit self) -> Duration { @run_calmly_until(cluster => cluster.agrees()) }
+// Pauses the network's faults until the running mirrors on each side of any split agree, and their
+// surveys have gone as far as they can. Messages that were delayed earlier may still be on their
+// way. Returns how long it took.
+pub fn Cluster.settle(edit self) -> Duration {
+  @run_calmly_until(cluster => not cluster.can_survey_further() and cluster.agrees())
+}
 
 // Ends a run. Brings every mirror back, lets the network settle and all markers expire, and has the
 // referee check what's left. Returns how long the mirrors took to first agree.
@@ -201,10 +280,11 @@ pub fn Cluster.finish(edit self) -> Duration {
 fn Cluster.run_calmly_until(edit self, is_done: fn(Cluster) -> Bool) -> Duration {
   // Once the last delayed message has landed and the last marker has expired, it takes a round to
   // purge and to empty the outboxes. Then each mirror meets all of the others in fewer rounds than
-  // there are mirrors.
+  // there are mirrors. A survey may need to meet them all a few times more.
   start = @now
   quiet_from = max(start + @setup.policy.marker_life + @setup.skew, @network.last_delayed_arrival)
-  deadline = quiet_from + round_length * (@nodes.size + 2)
+  meetings = 1 + 3 * @nodes.count(node => node.survey is not none)
+  deadline = quiet_from + round_length * (@nodes.size + 2) * meetings
 
   @network.is_calm = true
   while not is_done(self) {
@@ -214,6 +294,16 @@ fn Cluster.run_calmly_until(edit self, is_done: fn(Cluster) -> Bool) -> Duration
 
   @network.is_calm = false
   @now - start
+}
+
+fn Cluster.can_survey_further(self) -> Bool {
+  running = @roster.members.filter(id => @mirror(id) is not none)
+  running.any(
+    id => @nodes[id].survey is some(survey)
+      and running.any(
+        peer => peer != id and @network.connects(id, peer) and not survey.is_done_with(peer)
+      )
+  )
 }
 
 // This compares the buckets themselves, since the fingerprints are among the things on trial.

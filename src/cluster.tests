@@ -2,6 +2,7 @@ import ./buckets { Bucket }
 import ./digests { Depth }
 import ./helpers { airport, harbor, image, version }
 import ./network { Percent }
+import ./tiles
 
 const stormy = Faults { loss: 20, repeat: 10, delay: 300ms, late: 2, late_by: 1m }
 
@@ -238,4 +239,69 @@ test "an old copy counts as the hard case just if its tile was purged while it w
 
   _ = cluster.finish()
   expect cluster.referee.dropped_without_marker == if was_purged { 1 } else { 0 }
+}
+
+test "a mirror that joins serves nothing until it has heard from a member that's away" {
+  var cluster = trio(stormy, each(0..4))
+  cluster.publish(0, harbor, "docks".bytes)
+  _ = cluster.settle()
+  cluster.split([0])
+  cluster.withdraw(0, harbor)
+  cluster.publish(0, airport, "runway".bytes)
+  cluster.join("d")
+  cluster.run_for(2m)
+  expect cluster.shows(3, harbor) == image("docks")
+  expect cluster.look_up(3, harbor) fails Refusal.filling
+  expect cluster.publish(3, harbor, "marina".bytes) fails Refusal.filling
+  expect cluster.withdraw(3, harbor) fails Refusal.filling
+
+  cluster.heal()
+  _ = cluster.settle()
+  expect cluster.look_up(3, harbor) is none and cluster.look_up(3, airport) == image("runway")
+}
+
+test "a filling mirror can meet the members one at a time, with crashes in between" {
+  var cluster = trio(Faults { loss: 100 })
+  cluster.join("d")
+  for id in 0..3 {
+    expect cluster.status(3) == :filling
+    cluster.split([id, 3])
+    _ = cluster.settle()
+    cluster.crash(3)
+    cluster.restart(3)
+  }
+
+  expect cluster.status(3) == :serving
+}
+
+test "a filling mirror waits for one that joined after it" {
+  var cluster = trio()
+  cluster.join("d")
+  cluster.join("e")
+  cluster.crash(4)
+  _ = cluster.settle()
+  expect cluster.status(3) == :filling and cluster.status(4) == :down
+
+  _ = cluster.finish()
+  expect cluster.status(each(3, 4)) == :serving
+}
+
+// Has the first two mirrors write so often that no two ever agree, until a mirror has that status.
+fn Cluster.write_until(edit self, id: MirrorId, status: Status) {
+  for count in 0..1500 {
+    if @status(id) == status { return }
+    tile = tiles.numbered(count % 7) else panic("it's on the map")
+    @publish(count % 2, tile, "image {count}".bytes)
+    @run_for(40ms)
+  }
+
+  panic("it took over a minute")
+}
+
+test "steady writing doesn't keep a mirror filling" {
+  policy = Policy { depth: each(0, 1, 4), marker_life: 30s }
+  faults = each(Faults { delay: 1s }, stormy)
+  var cluster = Cluster.new(["a", "b"], Setup { seed: 1, policy, faults, skew: 5s })
+  cluster.join("c")
+  cluster.write_until(2, :serving)
 }

@@ -36,6 +36,13 @@ test "a script stops with 1 at a refusal or an unmet expectation" with scenarios
     expect_error("play -", "{start}expect b 0/0/0 shows world", 1, "line 3: found (absent)")
     expect_error("play -", "{start}crash a\nexpect a 0/0/0 absent", 1, "line 4: the mirror is down")
     expect_error("play -", "{start}restart a", 1, "line 3: the mirror is already running")
+    expect_error("play -", "{start}expect a filling", 1, "line 3: the mirror is serving")
+    expect_error(
+      "play -",
+      "{start}join c\nexpect c 0/0/0 absent",
+      1,
+      "line 4: the mirror is filling",
+    )
   })
 }
 
@@ -127,4 +134,87 @@ test "a storm reports as lost just what its trace shows not arriving" (
     output = run_command("storm --trace --marker-life 1s --seed {seed} {plan} {faults}").stdout
     expect reported(output, "lost") == output.count(" -x ")
   })
+}
+
+// Plays a script on a network that loses nothing. With an error, it has to stop with 1.
+fn expect_play(script: Str, output: Str, error: Str? = none) {
+  with_tool(() => {
+    outcome = run_command("play - --loss 0 --late 0 --skew 0s", input: script)
+    expect outcome.stdout == "{output}\n"
+    expect outcome.exit_code == if error is none { 0 } else { 1 }
+    expect outcome.stderr == if error is some(message) { "mirrors: {message}\n" } else { "" }
+  })
+}
+
+test "a mirror joins, fills and serves" with scenarios {
+  script = """
+    mirrors lima oslo
+    publish lima 3/4/2 harbor
+    publish oslo 3/5/2 airport
+    wait 1m
+    show
+    join tokyo
+    show
+    wait 1m
+    expect tokyo serving
+    withdraw tokyo 3/4/2
+    """
+
+  output = """
+        0.000s  publish lima 3/4/2 harbor
+        0.000s  publish oslo 3/5/2 airport
+        0.000s  wait 1m
+       60.000s  show
+                | tile   lima     oslo
+                | 3/4/2  harbor   harbor
+                | 3/5/2  airport  airport
+       60.000s  join tokyo
+       60.000s  show
+                | tile   lima     oslo     tokyo
+                | 3/4/2  harbor   harbor   (filling)
+                | 3/5/2  airport  airport  (filling)
+       60.000s  wait 1m
+      120.000s  expect tokyo serving
+      120.000s  withdraw tokyo 3/4/2
+      120.000s  the end: every mirror returns, the network settles and all markers expire
+                | tile   lima      oslo      tokyo
+                | 3/4/2  (absent)  (absent)  (absent)
+                | 3/5/2  airport   airport   airport
+    All rules held.
+    """
+
+  expect_play(script, output)
+}
+
+test "a restart doesn't end filling" with scenarios {
+  script = """
+    mirrors lima oslo
+    publish lima 3/4/2 harbor
+    wait 1m
+    split lima
+    join tokyo
+    wait 1m
+    crash tokyo
+    expect tokyo down
+    restart tokyo
+    wait 1m
+    expect tokyo filling
+    publish tokyo 3/5/2 airport
+    """
+
+  output = """
+        0.000s  publish lima 3/4/2 harbor
+        0.000s  wait 1m
+       60.000s  split lima
+       60.000s  join tokyo
+       60.000s  wait 1m
+      120.000s  crash tokyo
+      120.000s  expect tokyo down
+      120.000s  restart tokyo
+      120.000s  wait 1m
+      180.000s  expect tokyo filling
+      180.000s  publish tokyo 3/5/2 airport
+    """
+
+  expect_play(script, output, "line 12: the mirror is filling")
 }

@@ -8,7 +8,7 @@ import ./tiles { Tile }
 // A step was refused, or an expectation wasn't met.
 pub data StepFailed { line_number: Int, reason: Text }
 
-type Unexpected { found: Content? }
+type Unexpected { reason: Text }
 
 pub fn play(edit cluster: Cluster, script: Script) {
   written = tiles_in(script)
@@ -17,7 +17,7 @@ pub fn play(edit cluster: Cluster, script: Script) {
     take_step(edit cluster, line.step, written) catch e {
       reason: Text = match e {
         Refusal(refusal) => refusal.description
-        Unexpected(unexpected) => "found {describe(unexpected.found)}"
+        Unexpected(unexpected) => unexpected.reason
         else => fail e
       }
 
@@ -37,14 +37,19 @@ fn take_step(edit cluster: Cluster, step: Step, written: [Tile]) {
     :withdraw(id, tile) => cluster.withdraw(id, tile)
     :crash(id) => cluster.crash(id)
     :restart(id) => cluster.restart(id)
+    :join(name) => cluster.join(name)
     :split(ids) => cluster.split(ids)
     :heal => cluster.heal()
     :wait(span) => cluster.run_for(span)
     :settle => _ = cluster.settle()
     :show => show(cluster, written)
     :check(id, tile, expected) => {
-      found = (cluster.mirror(id) else fail Refusal.down).look_up(tile)
-      if found != expected { fail Unexpected { found } }
+      found = cluster.look_up(id, tile)
+      if found != expected { fail Unexpected { reason: "found {describe(found)}" } }
+    }
+    :check_status(id, expected) => {
+      found = cluster.status(id)
+      if found != expected { fail Unexpected { reason: "the mirror is {found.name}" } }
     }
   }
 }
@@ -60,8 +65,7 @@ fn show(cluster: Cluster, written: [Tile]) {
   var rows: List<List<Text>> = [["tile"] + cluster.names]
   for tile in written {
     cells = List.filled_by(cluster.names.size, id => {
-      mirror = cluster.mirror(id) else return "(down)"
-      describe(mirror.look_up(tile))
+      describe(cluster.look_up(id, tile)) catch Refusal(_) { "({cluster.status(id).name})" }
     })
 
     rows.push(["{tile}"] + cells)

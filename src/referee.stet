@@ -1,9 +1,11 @@
 // Watches a simulation and stops it when a rule is broken. It remembers every write for good, and
 // judges what mirrors hold by their versions alone, without looking at their vectors or
-// fingerprints. It judges what they send by the message that they're replying to.
+// fingerprints. It judges what they send by the message that they're replying to. Only when members
+// change does it ask their vectors what they've heard of, since a purged marker leaves no other
+// trace.
 import ./buckets { Patch, Version }
 import ./digests { Branch }
-import ./mirrors { Digest, Message, Mirror }
+import ./mirrors { Digest, Message, Mirror, Saved }
 import ./stamps { MirrorId, Seen, Stamp }
 import ./tiles { Tile }
 
@@ -16,6 +18,7 @@ pub table Offense  | description: Str {
   marker_kept      | "still holds a marker"
   needless_descent | "descended where no fingerprints disagreed"
   needless_version | "sent a version that its peer had said it knew of"
+  served_early     | "began to serve before it had heard of an earlier write"
   uncalled_for     | "sent a reply that the message didn't call for"
 }
 
@@ -32,7 +35,13 @@ pub Place is Shown {
 
 pub data Violation { mirror: MirrorId, place: Place, offense: Offense }
 
-data Write { version: Version, overwrote: List<Stamp>, overwritten_by: List<Stamp> = [] }
+// `order` counts the writes before it, in all leaves.
+data Write {
+  order: Size,
+  version: Version,
+  overwrote: List<Stamp>,
+  overwritten_by: List<Stamp> = [],
+}
 
 fn Write.is_live_image(self) -> Bool {
   @overwritten_by.is_empty() and @version.content is :image(_)
@@ -47,6 +56,8 @@ data Ledger { writes: Map<Stamp, Write> = Map(), views: List<View> }
 pub type Referee {
   mirror_count: Size,
   ledgers: Map<Branch, Ledger> = Map(),
+  write_count: Size = 0,
+  earlier_writes: Map<MirrorId, Size> = Map(),  // How many there were when each began filling.
   // How often the hard case came up: a mirror dropped a withdrawn image when no marker was left,
   // and no newer image that had taken the marker's place.
   pub readonly dropped_without_marker: Int = 0,
@@ -78,7 +89,8 @@ pub fn Referee.record(edit self, mirror: MirrorId, leaf: Branch, stamp: Stamp, v
   overwrote = ledger.views[mirror].held.keys()
     .filter(held => ledger.writes[held].version.tile == version.tile)
   for earlier in overwrote { ledger.writes[earlier].overwritten_by.push(stamp) }
-  ledger.writes[stamp] = Write { version, overwrote }
+  ledger.writes[stamp] = Write { order: @write_count, version, overwrote }
+  @write_count += 1
 }
 
 // Call this whenever a bucket may have changed.
@@ -119,6 +131,42 @@ pub fn Referee.audit(edit self, mirror: MirrorId, leaf: Branch, versions: Map<St
 
     fail Violation { mirror, place: :tile(write.version.tile), offense }
   }
+}
+
+// Call this when a mirror joins.
+pub fn Referee.begin_filling(edit self, mirror: MirrorId) {
+  @earlier_writes[mirror] = @write_count
+  @mirror_count = max(@mirror_count, mirror + 1)
+  for _, edit ledger in @ledgers { ledger.views.grow_to(@mirror_count, View {}) }
+}
+
+// Checks a mirror as it begins to serve, against every write from before it began filling. What
+// those writes replaced or withdrew is barred to it from now on.
+pub fn Referee.end_filling(edit self, mirror: Mirror) {
+  earlier_writes = @earlier_writes[mirror.id]
+  for leaf, edit ledger in @ledgers {
+    edit view = ledger.views[mirror.id]
+    for stamp, write in ledger.writes {
+      if write.order >= earlier_writes { break }
+
+      view.barred.extend(write.overwrote)
+      offense: Offense = if write.overwrote.any(earlier => view.held.has(earlier)) {
+        :stale
+      } else if write.is_live_image() and not view.held.has(stamp) {
+        :lost
+      } else if not has_heard_of(mirror.buckets, leaf, stamp) {
+        :served_early
+      } else {
+        continue
+      }
+
+      fail Violation { mirror: mirror.id, place: :tile(write.version.tile), offense }
+    }
+  }
+}
+
+fn has_heard_of(disk: Saved, leaf: Branch, stamp: Stamp) -> Bool {
+  disk.get(leaf) is some(bucket) and bucket.seen.has(stamp)
 }
 
 // Checks that only differences travel. Call this with a mirror's replies to each message.

@@ -139,3 +139,42 @@ test "a reply may not skip a step, change the subject or go on after the finish"
 
   expect inspect_replies(mirror, heard, [reply]) fails Violation { offense: :uncalled_for, .. }
 }
+
+// Mirror 2 joins after these edits, and begins to serve with those versions and no vector.
+fn serve_after(edits: [Edit], held: [Edit]) {
+  var referee = referee_after(edits)
+  referee.begin_filling(2)
+  referee.inspect(2, root, holding(held))
+  referee.end_filling(Mirror.start(2, 2, Policy { depth: 0, marker_life: 30s }, Map()))
+}
+
+test "a filling mirror may not begin to serve without a live tile, or before it has heard" {
+  serve_after([], [])
+  expect serve_after([:first], []) fails Violation { offense: :lost, .. }
+  expect serve_after(Edit.all, []) fails Violation { offense: :served_early, .. }
+}
+
+test "a mirror that has filled may never hold what an earlier write replaced, but a later may wait" {
+  var mirror = Mirror.start(0, 0, Policy { depth: 0, marker_life: 30s }, Map())
+  _ = mirror.publish(harbor, "docks".bytes, at(0))
+  var referee = referee_after([:first])
+  referee.begin_filling(2)
+  referee.record(0, root, Edit.second.stamp(), Edit.second.version)
+  referee.inspect(2, root, holding([:first]))
+  referee.end_filling(Mirror.start(2, 2, mirror.policy, mirror.buckets))
+
+  referee.begin_filling(3)
+  referee.inspect(3, root, holding([:first]))
+  expect referee.end_filling(Mirror.start(3, 3, mirror.policy, mirror.buckets)) fails Violation {
+    offense: :stale,
+    ..,
+  }
+
+  // This one's vector is right, but it takes an old copy afterward.
+  referee = referee_after(Edit.all)
+  _ = mirror.publish(harbor, "marina".bytes, at(0))
+  _ = mirror.withdraw(harbor, at(0))
+  referee.begin_filling(2)
+  referee.end_filling(Mirror.start(2, 2, mirror.policy, mirror.buckets))
+  expect referee.inspect(2, root, holding([:first])) fails Violation { offense: :came_back, .. }
+}

@@ -2,7 +2,7 @@
 // them.
 import time
 import ./buckets { Content, Image }
-import ./cluster { Names }
+import ./cluster { Names, Status }
 import ./network { Span }
 import ./stamps { MirrorId }
 import ./tiles { Tile }
@@ -12,20 +12,25 @@ pub type Step =
   | withdraw(MirrorId, Tile)
   | crash(MirrorId)
   | restart(MirrorId)
+  | join(Text)
   | split(List<MirrorId>)
   | heal
   | wait(Span)
   | settle
   | show
   | check(MirrorId, Tile, Content?)
+  | check_status(MirrorId, Status)
 
 pub data Line { number: Int, text: Text, step: Step }
+
+// `names` are those of the mirrors that it begins with.
 pub data Script { names: Names, lines: List<Line> }
 
 pub table Problem | description: Str {
   no_mirrors      | "a script begins with `mirrors` and two or more different names"
   unknown_step    | "this isn't a step, or it has the wrong number of words"
   unknown_mirror  | "no mirror has that name"
+  name_taken      | "a mirror has already had that name"
   bad_tile        | "a tile is ZOOM/X/Y, with ZOOM from 0 to 30, and X and Y below 2^ZOOM"
   bad_duration    | "expected a time from 0s to a year, such as 500ms, 30s or 2h"
   unprintable     | "the line has a control character"
@@ -34,7 +39,7 @@ pub table Problem | description: Str {
 pub data BadLine { number: Int, problem: Problem }
 
 pub fn parse(source: Str) -> Script {
-  var script: Script? = none
+  var script: Script? = none, known = List<Text>()
   for index, raw_line in source.lines() {
     number = index + 1
     words = words_before_comment(raw_line)
@@ -46,10 +51,12 @@ pub fn parse(source: Str) -> Script {
     }
 
     if edit script is some(started) {
-      step = parse_step(words, started.names) catch problem { fail BadLine { number, problem } }
+      step = parse_step(words, known) catch problem { fail BadLine { number, problem } }
+      if step is :join(name) { known.push(name) }
       started.lines.push(Line { number, text, step })
     } else {
       names = parse_names(words) else fail BadLine { number, problem: :no_mirrors }
+      known = copy names
       script = Script { names, lines: [] }
     }
   }
@@ -77,11 +84,14 @@ fn parse_step(words: [Str], names: [Text]) -> Step {
     ["withdraw", name, tile] => :withdraw(id_of(name, names), tile_of(tile))
     ["crash", name] => :crash(id_of(name, names))
     ["restart", name] => :restart(id_of(name, names))
+    ["join", name] => if names.has(name) { fail Problem.name_taken } else { :join(name) }
     ["split", _, ..] => :split(words[1..].map(name => id_of(name, names)))
     ["heal"] => :heal
     ["wait", span] => :wait(span_of(span))
     ["settle"] => :settle
     ["show"] => :show
+    ["expect", name, word] if Status.from_name(word) is some(status) =>
+      :check_status(id_of(name, names), status)
     ["expect", name, tile, ..] => :check(id_of(name, names), tile_of(tile), content_of(words[3..]))
     else => fail Problem.unknown_step
   }

@@ -6,6 +6,8 @@ expect step_in("publish b 3/4/2 docks") == :publish(1, harbor, copy "docks".byte
 expect step_in("withdraw c 3/4/2") == :withdraw(2, harbor)
 expect step_in("crash a") == :crash(0)
 expect step_in("restart a") == :restart(0)
+expect step_in("join d") == :join("d")
+expect step_in("expect b filling") == :check_status(1, :filling)
 expect step_in("split c a") == :split([2, 0])
 expect step_in("heal") == :heal
 expect step_in("wait 1m30s") == :wait(90s)
@@ -41,6 +43,7 @@ table Mistake   | line: Str              | problem: Problem {
   empty_split   | "split"                | :unknown_step
   no_outcome    | "expect a 3/4/2"       | :unknown_step
   stranger      | "split a z"            | :unknown_mirror
+  namesake      | "join b"               | :name_taken
   off_the_map   | "withdraw a 1/2/0"     | :bad_tile
   no_unit       | "wait soon"            | :bad_duration
   backward      | "wait -1s"             | :bad_duration
@@ -57,6 +60,12 @@ test "a mistake is reported with its line" {
   }
 
   expect reported == BadLine { number: 2, problem: mistake.problem }
+}
+
+test "a mirror can be named from its join on, and can't join twice" {
+  expect parse("mirrors a b\njoin c\ncrash c").lines[1].step == :crash(2)
+  expect parse("mirrors a b\ncrash c\njoin c") fails BadLine { number: 2, problem: :unknown_mirror }
+  expect parse("mirrors a b\njoin c\njoin c") fails BadLine { number: 3, problem: :name_taken }
 }
 
 test "no text makes the parser panic" (line: Text) {
