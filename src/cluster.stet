@@ -8,7 +8,7 @@ import ./network { Faults, Network, Packet, Span }
 import ./outboxes { Outbox }
 import ./referee { Referee, Violation }
 import ./rosters { Roster }
-import ./stamps { MirrorId, Stamp }
+import ./stamps { MirrorId, Seen, Stamp }
 import ./surveys { Survey }
 import ./tiles { Tile }
 
@@ -27,6 +27,13 @@ data Node {
   clock_at_start: Moment,
   outbox: Outbox = Outbox.new(),
   survey: Survey? = none,  // It has one while it's filling.
+}
+
+fn Node.disk(self) -> read Saved {
+  match @state {
+    :running(mirror) => mirror.buckets
+    :crashed(saved) => saved
+  }
 }
 
 pub table Status | refusal: Refusal? {
@@ -138,13 +145,53 @@ pub fn Cluster.restart(edit self, id: MirrorId) {
 pub fn Cluster.join(edit self, name: Text) {
   id = @roster.join()
   @names.push(name)
-  @nodes.push(Node {
-    state: :running(Mirror.start(id, @roster.disk_of(id), @setup.policy, Map())),
-    clock_at_start: Moment.epoch() + network.random_span(edit @clock_rng, @setup.skew),
-    survey: Survey.to_fill(),
-  })
-
+  clock_at_start = Moment.epoch() + network.random_span(edit @clock_rng, @setup.skew)
+  @nodes.push(@empty_node(id, clock_at_start))
   @referee.begin_filling(id)
+}
+
+fn Cluster.empty_node(self, id: MirrorId, clock_at_start: Moment) -> Node {
+  Node {
+    state: :running(Mirror.start(id, @roster.disk_of(id), @setup.policy, Map())),
+    clock_at_start,
+    survey: Survey.to_fill(@roster.edition),
+  }
+}
+
+// Destroys a mirror's disk. Returns the writes that were lost, in the order that they were made.
+pub fn Cluster.wipe(edit self, id: MirrorId) -> List<Version> {
+  lost = @referee.write_off(id, @known_only_to(id))
+  @roster.replace_disk(id)
+  @note_loss(id)
+  @nodes[id] = @empty_node(id, @nodes[id].clock_at_start)
+  @referee.begin_filling(id)
+  lost
+}
+
+// Finds the writes that no other member has heard of. Only the simulator can tell, by reading every
+// disk, and the mirrors never learn of it.
+fn Cluster.known_only_to(self, id: MirrorId) -> Map<Branch, Set<Stamp>> {
+  var found = Map<Branch, Set<Stamp>>()
+  for leaf, bucket in @nodes[id].disk() {
+    var elsewhere = Seen.new()
+    for peer in @roster.members {
+      if peer != id and @nodes[peer].disk().get(leaf) is some(theirs) {
+        elsewhere.add_all(theirs.seen)
+      }
+    }
+
+    stamps = bucket.seen.beyond(elsewhere)
+    if not stamps.is_empty() { found[leaf] = Set.of(stamps) }
+  }
+
+  found
+}
+
+// The list of members is known at once, so this reaches the mirrors that are down too.
+fn Cluster.note_loss(edit self, id: MirrorId) {
+  for edit node in @nodes {
+    if edit node.survey is some(survey) { survey.note_loss(id, @roster.edition) }
+  }
 }
 
 // Cuts these mirrors off from the rest, in place of any earlier split.
@@ -195,7 +242,9 @@ fn Cluster.take_turn(edit self, id: MirrorId) {
 }
 
 fn Cluster.deliver(edit self, packet: Packet) {
-  if not @network.connects(packet.from, packet.to) or @mirror(packet.to) is none {
+  if not @network.connects(packet.from, packet.to)
+      or @mirror(packet.to) is none
+      or not @roster.heeds(packet.from, packet.sent_under) {
     @network.count_stopped()
     @trace_packet("-x", packet)
     return
@@ -205,11 +254,12 @@ fn Cluster.deliver(edit self, packet: Packet) {
   edit node = @nodes[packet.to]
   :running(mirror) = edit node.state else panic("it's running")
   replies = (if edit node.survey is some(survey) {
-    survey.receive(edit mirror, packet.from, packet.message)
+    survey.receive(edit mirror, packet.from, packet.sent_under, packet.message)
   } else {
     mirror.receive(packet.message)
   }) catch _ {
-    panic("patches go to the mirror that asked for them, and it forgets nothing")
+    if packet.sent_under < mirror.disk { return }  // The patch was made for the disk that it lost.
+    panic("patches go to the mirror that asked for them, and only a wipe makes it forget")
   }
 
   referee.inspect_replies(mirror, packet.message, replies)
@@ -233,7 +283,7 @@ fn Cluster.begin_serving(edit self, id: MirrorId) {
 }
 
 fn Cluster.send(edit self, from: MirrorId, to: MirrorId, take message: Message) {
-  packet = Packet { from, to, message }
+  packet = Packet { from, to, sent_under: @roster.edition, message }
   if not @network.send(@now, packet) { @trace_packet("-x", packet) }
 }
 

@@ -11,6 +11,11 @@ fn trio(faults: Faults = Faults {}, seed: Int = 1) -> Cluster {
   Cluster.new(["a", "b", "c"], Setup { seed, policy, faults, skew: 5s })
 }
 
+fn pair(faults: Faults, depth: Depth) -> Cluster {
+  policy = Policy { depth, marker_life: 30s }
+  Cluster.new(["a", "b"], Setup { seed: 1, policy, faults, skew: 5s })
+}
+
 fn Cluster.shows(self, id: MirrorId, tile: Tile) -> Content? {
   (@mirror(id) else panic("it's running")).look_up(tile)
 }
@@ -299,9 +304,61 @@ fn Cluster.write_until(edit self, id: MirrorId, status: Status) {
 }
 
 test "steady writing doesn't keep a mirror filling" {
-  policy = Policy { depth: each(0, 1, 4), marker_life: 30s }
-  faults = each(Faults { delay: 1s }, stormy)
-  var cluster = Cluster.new(["a", "b"], Setup { seed: 1, policy, faults, skew: 5s })
+  var cluster = pair(each(Faults { delay: 1s }, stormy), depth: each(0, 1, 4))
   cluster.join("c")
   cluster.write_until(2, :serving)
+}
+
+test "a filling mirror goes back to a member it had caught up with, if that may have inherited" {
+  var cluster = trio(seed: each(0..4))
+  cluster.publish(0, harbor, "docks".bytes)
+  _ = cluster.settle()
+  cluster.split([0])
+  cluster.withdraw(0, harbor)
+  cluster.join("d")
+  cluster.run_for(1m)
+
+  // The withdrawal passes to the second mirror, and the first loses it, all out of the new one's
+  // sight.
+  cluster.split([0, 1])
+  _ = cluster.settle()
+  expect cluster.wipe(0).is_empty()
+  cluster.split([1])
+  _ = cluster.settle()
+  expect cluster.status(3) == :filling
+
+  cluster.heal()
+  _ = cluster.settle()
+  expect cluster.look_up(3, harbor) is none
+}
+
+test "a wipe at any point of a repair loses a write just if it lists it" {
+  var cluster = pair(Faults { repeat: 100 }, depth: each(1, 2))
+  cluster.publish(0, airport, "runway".bytes)
+  _ = cluster.settle()
+  cluster.publish(0, airport, "terminal".bytes)
+  cluster.run_for(each(0..9) * 10ms)  // The second mirror has just begun a repair.
+
+  has_spread = cluster.shows(1, airport) == image("terminal")
+  id = each(0, 1)
+  lost = cluster.wipe(id).map(write => write.content)
+  expect lost == if id == 0 and not has_spread { [image("terminal")] } else { List<Content>() }
+  _ = cluster.finish()
+  expect cluster.look_up(each(0, 1), airport)
+    == image(if lost.is_empty() { "terminal" } else { "runway" })
+}
+
+test "a write is lost with the last disk that has heard of it, whoever made it" {
+  var cluster = trio()
+  cluster.split([2])
+  cluster.publish(0, harbor, "docks".bytes)
+  cluster.withdraw(0, harbor)
+  cluster.run_for(1m)  // Now neither write is held anywhere.
+  cluster.crash(1)
+  expect cluster.wipe(0).is_empty()
+  expect cluster.wipe(1).map(write => write.content) == [image("docks"), :marker]
+
+  expect cluster.wipe(2).is_empty()
+  _ = cluster.finish()
+  expect cluster.status(each(0..3)) == :serving
 }

@@ -2,6 +2,7 @@
 // seed always gives the same faults.
 import random
 import ./mirrors { Message }
+import ./rosters { Edition }
 import ./stamps { MirrorId }
 
 pub type Percent = Int where 0 <= it <= 100, "must be from 0 to 100"
@@ -20,7 +21,7 @@ pub data Faults {
   late_by: Span = 0s,  // A late message may take this much longer again.
 }
 
-pub data Packet { from: MirrorId, to: MirrorId, message: Message }
+pub data Packet { from: MirrorId, to: MirrorId, sent_under: Edition, message: Message }
 
 // `order` breaks ties, so that a run doesn't depend on how the heap is laid out.
 pub data Flight { arrival: Duration, order: Int, packet: Packet }
@@ -104,7 +105,7 @@ pub fn Network.land(edit self, deadline: Duration) -> Flight? {
   @flights.pop(lands_first)
 }
 
-// Counts a message that landed, but at a split or at a mirror that's down.
+// Counts a message that landed, but at a split or at a mirror that's down, or that was ignored.
 pub fn Network.count_stopped(edit self) { @traffic.lost += 1 }
 
 // Returns a whole number of milliseconds, from 0 to `limit`.

@@ -1,6 +1,8 @@
 const stormy = Faults { loss: 20, repeat: 10, delay: 1s, late: 5, late_by: 1m }
 
-fn packet(from: MirrorId, to: MirrorId) -> Packet { Packet { from, to, message: :compare([]) } }
+fn packet(from: MirrorId, to: MirrorId) -> Packet {
+  Packet { from, to, sent_under: 0, message: :compare([]) }
+}
 
 // Sends 1,000 messages at once, and returns them as they arrive. Each one's sender is its number.
 fn Network.carry_burst(edit self) -> List<Flight> {

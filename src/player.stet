@@ -1,6 +1,6 @@
 // Plays a script on a cluster, and prints each step.
 import unicode
-import ./buckets { Content }
+import ./buckets { Content, Version }
 import ./cluster { Cluster, Refusal }
 import ./scripts { Script, Step }
 import ./tiles { Tile }
@@ -38,6 +38,7 @@ fn take_step(edit cluster: Cluster, step: Step, written: [Tile]) {
     :crash(id) => cluster.crash(id)
     :restart(id) => cluster.restart(id)
     :join(name) => cluster.join(name)
+    :wipe(id) => for write in cluster.wipe(id) { print_row("lost: {describe_write(write)}") }
     :split(ids) => cluster.split(ids)
     :heal => cluster.heal()
     :wait(span) => cluster.run_for(span)
@@ -71,7 +72,16 @@ fn show(cluster: Cluster, written: [Tile]) {
     rows.push(["{tile}"] + cells)
   }
 
-  for line in unicode.format_table(rows, []).lines() { Console.print("            | {line}") }
+  for line in unicode.format_table(rows, []).lines() { print_row(line) }
+}
+
+fn print_row(text: Str) { Console.print("            | {text}") }
+
+fn describe_write(write: Version) -> Text {
+  match write.content {
+    :image(bytes) => "publish {write.tile} {bytes.utf8_lossy()}"
+    :marker => "withdraw {write.tile}"
+  }
 }
 
 fn describe(content: Content?) -> Text {

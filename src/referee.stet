@@ -19,6 +19,7 @@ pub table Offense  | description: Str {
   needless_descent | "descended where no fingerprints disagreed"
   needless_version | "sent a version that its peer had said it knew of"
   served_early     | "began to serve before it had heard of an earlier write"
+  written_off      | "knows of a write that was listed as lost"
   uncalled_for     | "sent a reply that the message didn't call for"
 }
 
@@ -133,7 +134,22 @@ pub fn Referee.audit(edit self, mirror: MirrorId, leaf: Branch, versions: Map<St
   }
 }
 
-// Call this when a mirror joins.
+// Forgets what a mirror's disk held, and the writes that were lost with it, which count as never
+// made. Returns those in the order that they were made.
+pub fn Referee.write_off(
+  edit self,
+  mirror: MirrorId,
+  lost: Map<Branch, Set<Stamp>>,
+) -> List<Version> {
+  for _, edit ledger in @ledgers { ledger.views[mirror] = View {} }
+
+  var writes = List<Write>()
+  for leaf, stamps in lost { writes.append(@ledgers[leaf].erase(stamps)) }
+  writes.sort_by(write => write.order)
+  writes.map(write => write.version)
+}
+
+// Call this when a mirror joins, or starts again after a wipe.
 pub fn Referee.begin_filling(edit self, mirror: MirrorId) {
   @earlier_writes[mirror] = @write_count
   @mirror_count = max(@mirror_count, mirror + 1)
@@ -221,6 +237,19 @@ fn inspect_patch(mirror: MirrorId, known: Seen, patch: Patch) {
 }
 
 fn Ledger.new(mirror_count: Size) -> Ledger { Ledger { views: List.filled(mirror_count, View {}) } }
+
+fn Ledger.erase(edit self, lost: Set<Stamp>) -> List<Write> {
+  erased = lost.map(stamp => @writes[stamp])
+  for stamp in lost {
+    if @views.find_where(view => view.held.has(stamp) or view.barred.has(stamp)) is some(mirror) {
+      fail Violation { mirror, place: :tile(@writes[stamp].version.tile), offense: :written_off }
+    }
+  }
+
+  @writes.retain((stamp, _) => not lost.has(stamp))
+  for _, edit write in @writes { write.overwritten_by.retain(later => not lost.has(later)) }
+  erased
+}
 
 // A mirror that holds a version has heard that all it overwrote, directly or not, is gone.
 fn Ledger.bar_ancestors(edit self, mirror: MirrorId, stamp: Stamp) {

@@ -178,3 +178,28 @@ test "a mirror that has filled may never hold what an earlier write replaced, bu
   referee.end_filling(Mirror.start(2, 2, mirror.policy, mirror.buckets))
   expect referee.inspect(2, root, holding([:first])) fails Violation { offense: :came_back, .. }
 }
+
+fn lost(edits: [Edit]) -> Map<Branch, Set<Stamp>> {
+  Map.of_pairs([(root, Set.of(edits.map(made => made.stamp())))])
+}
+
+test "lost writes are listed in order and count as never made, so what they replaced is live" {
+  var referee = referee_after(Edit.all)
+  referee.inspect(1, root, holding([:first]))
+  expect referee.write_off(0, lost([:withdrawal, :second]))
+    == [Edit.second.version, Edit.withdrawal.version]
+
+  referee.audit(0, root, holding([:first]))
+  expect referee.inspect(1, root, holding([])) fails Violation { offense: :lost, .. }
+  expect referee.inspect(0, root, holding([:second])) fails Violation { offense: :forged, .. }
+}
+
+test "a write that another mirror knows of may not be listed as lost" {
+  var referee = referee_after(Edit.all)
+  referee.inspect(1, root, holding([each(Edit.second, :withdrawal)]))
+  expect referee.write_off(0, lost([:second])) fails Violation {
+    mirror: 1,
+    offense: :written_off,
+    ..,
+  }
+}

@@ -33,6 +33,17 @@ pub fn Roster.join(edit self) -> MirrorId {
   id
 }
 
+pub fn Roster.replace_disk(edit self, id: MirrorId) {
+  @edition += 1
+  @seats[id].disk = @edition
+}
+
+// Says whether a message still counts. One from a disk that's been wiped doesn't, or it could bring
+// back a write that was listed as lost.
+pub fn Roster.heeds(self, sender: MirrorId, sent_under: Edition) -> Bool {
+  sent_under >= @seats[sender].disk
+}
+
 // The member that this one begins a repair with in a round.
 pub fn Roster.partner(self, id: MirrorId, round: Size) -> MirrorId {
   position = @members.partition_point(member => member < id)

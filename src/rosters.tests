@@ -4,3 +4,11 @@ test "a mirror that joins is named last, and has a disk of its own" {
   expect roster.members == [0, 1, 2, 3]
   expect Set.of(roster.members.map(id => roster.disk_of(id))).size == 4
 }
+
+test "what a mirror sent before its wipe is ignored, and nothing else is" {
+  var roster = Roster.new(2)
+  before = roster.edition
+  roster.replace_disk(1)
+  expect roster.heeds(0, before) and not roster.heeds(1, before) and roster.heeds(1, roster.edition)
+  expect roster.disk_of(1) > 1
+}

@@ -13,6 +13,7 @@ pub type Step =
   | crash(MirrorId)
   | restart(MirrorId)
   | join(Text)
+  | wipe(MirrorId)
   | split(List<MirrorId>)
   | heal
   | wait(Span)
@@ -85,6 +86,7 @@ fn parse_step(words: [Str], names: [Text]) -> Step {
     ["crash", name] => :crash(id_of(name, names))
     ["restart", name] => :restart(id_of(name, names))
     ["join", name] => if names.has(name) { fail Problem.name_taken } else { :join(name) }
+    ["wipe", name] => :wipe(id_of(name, names))
     ["split", _, ..] => :split(words[1..].map(name => id_of(name, names)))
     ["heal"] => :heal
     ["wait", span] => :wait(span_of(span))

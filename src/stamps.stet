@@ -54,6 +54,16 @@ pub fn Seen.add_all(edit self, other: Seen) {
   }
 }
 
+// Lists the stamps that are here, and not in the other.
+pub fn Seen.beyond(self, other: Seen) -> List<Stamp> {
+  var stamps = List<Stamp>()
+  for author, last in @latest {
+    for serial in other.latest_of(author) + 1..=last { stamps.push(Stamp { author, serial }) }
+  }
+
+  stamps
+}
+
 // There's only one way to store a given set of stamps.
 pub proof fn Seen.is_set_by_its_stamps(self, other: Seen) {
   require every stamp: Stamp { @has(stamp) == other.has(stamp) }

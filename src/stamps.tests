@@ -12,3 +12,9 @@ test "adding another vector keeps the later serial of each author" {
   seen.add_all(Seen { latest: Map.of_pairs([(0, 2), (1, 3), (2, 1)]) })
   expect seen == Seen { latest: Map.of_pairs([(0, 5), (1, 3), (2, 1)]) }
 }
+
+test "the stamps beyond another vector are those after its serials" {
+  seen = Seen { latest: Map.of_pairs([(0, 3), (1, 1), (2, 1)]) }
+  beyond = seen.beyond(Seen { latest: Map.of_pairs([(0, 1), (1, 4), (3, 1)]) })
+  expect beyond.map(stamp => (stamp.author, stamp.serial)) == [(0, 2), (0, 3), (2, 1)]
+}

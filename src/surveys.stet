@@ -11,14 +11,15 @@
 // buckets, and outlasts a crash.
 import ./digests { Branch }
 import ./mirrors { Digest, Message, Mirror }
-import ./rosters { Roster }
+import ./rosters { Edition, Roster }
 import ./stamps { MirrorId }
 
 pub type Survey {
+  since: Edition,  // Messages that were sent under an earlier one close nothing.
   open: Map<MirrorId, Set<Branch>> = Map(),  // It has no entry for a peer until it begins with it.
 }
 
-pub fn Survey.to_fill() -> Survey { Survey {} }
+pub fn Survey.to_fill(edition: Edition) -> Survey { Survey { since: edition } }
 
 pub fn Survey.is_done_with(self, peer: MirrorId) -> Bool {
   @open.get(peer) is some(branches) and branches.is_empty()
@@ -27,6 +28,15 @@ pub fn Survey.is_done_with(self, peer: MirrorId) -> Bool {
 // Says whether the mirror may begin to serve.
 pub fn Survey.is_over(self, id: MirrorId, roster: Roster) -> Bool {
   roster.members.all(peer => peer == id or @is_done_with(peer))
+}
+
+// Call this when a peer's disk has been wiped. What it still had for this mirror may have passed to
+// any other peer, even one that was done with, so the survey begins again.
+pub fn Survey.note_loss(edit self, peer: MirrorId, edition: Edition) {
+  if not @is_done_with(peer) {
+    @since = edition
+    @open.clear()
+  }
 }
 
 // Returns a round's polls. It begins with one peer in a round, and not with all of them at once, or
@@ -43,9 +53,12 @@ pub fn Survey.receive(
   edit self,
   edit mirror: Mirror,
   sender: MirrorId,
+  sent_under: Edition,
   message: Message,
 ) -> List<Message> {
   replies = mirror.receive(message)
+  if sent_under < @since { return replies }
+
   edit open = @open.get(sender) else return replies
   match message {
     :tell(theirs) => return narrow(edit open, mirror, theirs)

@@ -21,7 +21,10 @@ fn Survey.talk(
     var incoming = List<Message>()
     for message in outgoing { incoming.append(peer.receive(message)) }
     all.append(replace(edit outgoing, []))
-    for message in incoming { outgoing.append(@receive(edit mirror, peer.id, message)) }
+    for message in incoming {
+      outgoing.append(@receive(edit mirror, peer.id, @since, message))
+    }
+
     all.append(incoming)
   }
 
@@ -29,7 +32,7 @@ fn Survey.talk(
 }
 
 test "to check a peer that has the same takes one fingerprint, and each peer has to be checked" {
-  var survey = Survey.to_fill(), mirror = new_mirror(0)
+  var survey = Survey.to_fill(0), mirror = new_mirror(0)
   for id in 1..3 {
     expect not survey.is_over(0, Roster.new(3))
     var peer = new_mirror(id)
@@ -42,9 +45,9 @@ test "to check a peer that has the same takes one fingerprint, and each peer has
 
 test "one difference costs one path, even if its marker was purged" {
   depth = each(0, 1, 2, 15)
-  var survey = Survey.to_fill(), mirror = new_mirror(0, depth), peer = new_mirror(1, depth)
+  var survey = Survey.to_fill(0), mirror = new_mirror(0, depth), peer = new_mirror(1, depth)
   _ = peer.publish(harbor, "docks".bytes, at(0))
-  _ = Survey.to_fill().talk(edit mirror, edit peer, _ => {})
+  _ = Survey.to_fill(0).talk(edit mirror, edit peer, _ => {})
   expect mirror.look_up(harbor) == image("docks")
 
   _ = peer.withdraw(harbor, at(0))
@@ -57,7 +60,7 @@ test "one difference costs one path, even if its marker was purged" {
 
 test "a mirror catches up with a peer that writes between every two messages" {
   depth = each(0, 1, 3)
-  var survey = Survey.to_fill(), mirror = new_mirror(0, depth), peer = new_mirror(1, depth)
+  var survey = Survey.to_fill(0), mirror = new_mirror(0, depth), peer = new_mirror(1, depth)
   _ = peer.publish(harbor, "docks".bytes, at(0))
   _ = survey.talk(edit mirror, edit peer, (edit busy) => {
     _ = busy.publish(airport, "runway".bytes, at(1))
@@ -67,12 +70,32 @@ test "a mirror catches up with a peer that writes between every two messages" {
 }
 
 test "a leaf that differs stays open until its patch arrives" {
-  var survey = Survey.to_fill(), mirror = new_mirror(0, depth: 0), peer = new_mirror(1, depth: 0)
+  var survey = Survey.to_fill(0), mirror = new_mirror(0, depth: 0), peer = new_mirror(1, depth: 0)
   _ = peer.publish(harbor, "docks".bytes, at(0))
   _ = survey.polls(1)
-  [ask] = survey.receive(edit mirror, 1, :tell([peer.digest(digests.root)])) else panic("it asks")
+  [ask] =
+    survey.receive(edit mirror, 1, 0, :tell([peer.digest(digests.root)])) else panic("it asks")
   expect not survey.is_done_with(1)
 
-  _ = survey.receive(edit mirror, 1, peer.receive(ask)[0])
+  _ = survey.receive(edit mirror, 1, 0, peer.receive(ask)[0])
   expect survey.is_done_with(1)
+}
+
+test "losing a peer that wasn't done with undoes the survey, and late answers don't redo it" {
+  var survey = Survey.to_fill(0)
+  var mirror = new_mirror(0)
+  var peer = new_mirror(1)
+  var other = new_mirror(2)
+  _ = survey.talk(edit mirror, edit peer, _ => {})
+  _ = survey.talk(edit mirror, edit other, _ => {})
+  survey.note_loss(2, 5)
+  expect survey.is_done_with(1)
+  survey.note_loss(3, 6)
+  expect not survey.is_done_with(1)
+
+  _ = survey.polls(1)
+  for sent_under in [5, 6] {
+    _ = survey.receive(edit mirror, 1, sent_under, :tell([peer.digest(digests.root)]))
+    expect survey.is_done_with(1) == (sent_under == 6)
+  }
 }
