@@ -20,31 +20,38 @@ pub data Setup { seed: Int, policy: Policy, faults: Faults, skew: Span, is_trace
 
 pub type Names = List<Text> where it.size >= 2
 
-type State = running(Mirror) | crashed(Saved)
+type State = running(Mirror) | crashed(Saved) | gone
 
 data Node {
   state: State,
   clock_at_start: Moment,
   outbox: Outbox = Outbox.new(),
-  survey: Survey? = none,  // It has one while it's filling.
+  survey: Survey? = none,  // It has one while it's filling or leaving.
 }
 
 fn Node.disk(self) -> read Saved {
   match @state {
     :running(mirror) => mirror.buckets
     :crashed(saved) => saved
+    :gone => panic("only members have disks")
   }
 }
 
 pub table Status | refusal: Refusal? {
   serving        | none
   filling        | :filling
+  leaving        | :leaving
   down           | :down
+  gone           | :gone
 }
 
 pub table Refusal     | description: Str {
   down                | "the mirror is down"
   filling             | "the mirror is filling"
+  leaving             | "the mirror is leaving"
+  gone                | "the mirror is gone"
+  already_leaving     | "the mirror is already leaving"
+  too_few_would_stay  | "two mirrors must stay"
   already_running     | "the mirror is already running"
   nothing_to_withdraw | "the mirror has no image of that tile"
 }
@@ -82,14 +89,22 @@ pub fn Cluster.new(names: Names, setup: Setup) -> Cluster {
   }
 }
 
-// Returns none while the mirror is down.
+// Returns none while the mirror is down, and once it's gone.
 pub fn Cluster.mirror(self, id: MirrorId) -> edit Mirror? {
   if edit @nodes[id].state is :running(mirror) { mirror } else { none }
 }
 
 pub fn Cluster.status(self, id: MirrorId) -> Status {
-  if @mirror(id) is none { return :down }
-  if @nodes[id].survey is none { :serving } else { :filling }
+  match @nodes[id].state {
+    :gone => :gone
+    :crashed(_) => :down
+    :running(_) if not @roster.is_staying(id) => :leaving
+    :running(_) => if @nodes[id].survey is none { :serving } else { :filling }
+  }
+}
+
+fn Cluster.refuse_if_gone(self, id: MirrorId) {
+  if @status(id) is :gone { fail Refusal.gone }
 }
 
 fn Cluster.refuse_unless_serving(self, id: MirrorId) {
@@ -128,16 +143,19 @@ fn Cluster.record(edit self, id: MirrorId, stamp: Stamp, version: Version) {
 
 fn Cluster.inspect(edit self, id: MirrorId, leaf: Branch) {
   :running(mirror) = @nodes[id].state else panic("only a running mirror changes")
-  @referee.inspect(id, leaf, mirror.buckets[leaf].versions)
+  bucket = mirror.buckets.get(leaf) else return  // A leaving mirror may have declined the patch.
+  @referee.inspect(id, leaf, bucket.versions)
 }
 
 pub fn Cluster.crash(edit self, id: MirrorId) {
+  @refuse_if_gone(id)
   mirror = @mirror(id) else fail Refusal.down
   @nodes[id].state = :crashed(mirror.buckets)
   @nodes[id].outbox = Outbox.new()  // It's only kept in memory.
 }
 
 pub fn Cluster.restart(edit self, id: MirrorId) {
+  @refuse_if_gone(id)
   :crashed(saved) = @nodes[id].state else fail Refusal.already_running
   @nodes[id].state = :running(Mirror.start(id, @roster.disk_of(id), @setup.policy, saved))
 }
@@ -160,12 +178,31 @@ fn Cluster.empty_node(self, id: MirrorId, clock_at_start: Moment) -> Node {
 
 // Destroys a mirror's disk. Returns the writes that were lost, in the order that they were made.
 pub fn Cluster.wipe(edit self, id: MirrorId) -> List<Version> {
+  @refuse_if_gone(id)
   lost = @referee.write_off(id, @known_only_to(id))
-  @roster.replace_disk(id)
-  @note_loss(id)
-  @nodes[id] = @empty_node(id, @nodes[id].clock_at_start)
-  @referee.begin_filling(id)
+  if @roster.is_staying(id) {
+    @roster.replace_disk(id)
+    @note_loss(id)
+    @nodes[id] = @empty_node(id, @nodes[id].clock_at_start)
+    @referee.begin_filling(id)
+  } else {
+    @remove(id)
+  }
+
   lost
+}
+
+pub fn Cluster.retire(edit self, id: MirrorId) {
+  @refuse_if_gone(id)
+  if not @roster.is_staying(id) { fail Refusal.already_leaving }
+  if not @roster.retire(id) { fail Refusal.too_few_would_stay }
+  @nodes[id].survey = Survey.to_hand_over(@roster.edition)
+}
+
+fn Cluster.remove(edit self, id: MirrorId) {
+  @roster.remove(id)
+  @nodes[id] = Node { state: :gone, clock_at_start: @nodes[id].clock_at_start }
+  @note_loss(id)
 }
 
 // Finds the writes that no other member has heard of. Only the simulator can tell, by reading every
@@ -195,7 +232,10 @@ fn Cluster.note_loss(edit self, id: MirrorId) {
 }
 
 // Cuts these mirrors off from the rest, in place of any earlier split.
-pub fn Cluster.split(edit self, ids: [MirrorId]) { @network.cut_off = Set.of(ids) }
+pub fn Cluster.split(edit self, ids: [MirrorId]) {
+  for id in ids { @refuse_if_gone(id) }
+  @network.cut_off = Set.of(ids)
+}
 
 pub fn Cluster.heal(edit self) { @network.cut_off.clear() }
 
@@ -238,7 +278,7 @@ fn Cluster.take_turn(edit self, id: MirrorId) {
   @send(id, partner, message)
 
   edit survey = @nodes[id].survey else return
-  for (peer, poll) in survey.polls(partner) { @send(id, peer, poll) }
+  for (peer, poll) in survey.polls(partner, @roster) { @send(id, peer, poll) }
 }
 
 fn Cluster.deliver(edit self, packet: Packet) {
@@ -254,7 +294,7 @@ fn Cluster.deliver(edit self, packet: Packet) {
   edit node = @nodes[packet.to]
   :running(mirror) = edit node.state else panic("it's running")
   replies = (if edit node.survey is some(survey) {
-    survey.receive(edit mirror, packet.from, packet.sent_under, packet.message)
+    survey.receive(edit mirror, @roster, packet.from, packet.sent_under, packet.message)
   } else {
     mirror.receive(packet.message)
   }) catch _ {
@@ -271,15 +311,26 @@ fn Cluster.deliver(edit self, packet: Packet) {
   }
 
   if @nodes[packet.to].survey is some(survey) and survey.is_over(packet.to, @roster) {
-    @begin_serving(packet.to)
+    @end_survey(packet.to, packet.from)
   }
 }
 
-fn Cluster.begin_serving(edit self, id: MirrorId) {
-  @nodes[id].survey = none
-  if @setup.is_traced { @announce("  {@names[id]} is serving") }
+// A filling mirror begins to serve, and a leaving one goes, after a message from that peer.
+fn Cluster.end_survey(edit self, id: MirrorId, peer: MirrorId) {
   :running(mirror) = @nodes[id].state else panic("it has just had a message")
-  @referee.end_filling(mirror)
+  if @roster.is_staying(id) {
+    @referee.end_filling(mirror)
+    @nodes[id].survey = none
+  } else {
+    referee.inspect_handover(
+      mirror,
+      if @roster.is_staying(peer) { @nodes[peer].disk() } else { Saved() },
+    )
+    _ = @referee.write_off(id, Map())
+    @remove(id)
+  }
+
+  if @setup.is_traced { @announce("  {@names[id]} is {@status(id).name}") }
 }
 
 fn Cluster.send(edit self, from: MirrorId, to: MirrorId, take message: Message) {
@@ -309,7 +360,7 @@ pub fn Cluster.finish(edit self) -> Duration {
   @heal()
 
   // It only refuses if the mirror is running.
-  for id in 0..@nodes.size {
+  for id in copy @roster.members {
     @restart(id) catch _ {}
   }
 
@@ -318,8 +369,8 @@ pub fn Cluster.finish(edit self) -> Duration {
 
   nothing = Map<Stamp, Version>()
   for leaf in @referee.leaves() {
-    for id, node in @nodes {
-      :running(mirror) = node.state else panic("every mirror was restarted")
+    for id in @roster.members {
+      :running(mirror) = @nodes[id].state else panic("every member was restarted")
       @referee.audit(id, leaf, mirror.buckets.get(leaf)?.versions else nothing)
     }
   }
@@ -351,7 +402,7 @@ fn Cluster.can_survey_further(self) -> Bool {
   running.any(
     id => @nodes[id].survey is some(survey)
       and running.any(
-        peer => peer != id and @network.connects(id, peer) and not survey.is_done_with(peer)
+        peer => peer != id and @network.connects(id, peer) and survey.needs(peer, @roster)
       )
   )
 }

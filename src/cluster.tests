@@ -291,22 +291,23 @@ test "a filling mirror waits for one that joined after it" {
   expect cluster.status(each(3, 4)) == :serving
 }
 
-// Has the first two mirrors write so often that no two ever agree, until a mirror has that status.
-fn Cluster.write_until(edit self, id: MirrorId, status: Status) {
+// Has the first two mirrors write so often that no two ever agree, and says whether a mirror gets
+// that status within a minute.
+fn Cluster.write_until(edit self, id: MirrorId, status: Status) -> Bool {
   for count in 0..1500 {
-    if @status(id) == status { return }
+    if @status(id) == status { return true }
     tile = tiles.numbered(count % 7) else panic("it's on the map")
     @publish(count % 2, tile, "image {count}".bytes)
     @run_for(40ms)
   }
 
-  panic("it took over a minute")
+  false
 }
 
 test "steady writing doesn't keep a mirror filling" {
   var cluster = pair(each(Faults { delay: 1s }, stormy), depth: each(0, 1, 4))
   cluster.join("c")
-  cluster.write_until(2, :serving)
+  expect cluster.write_until(2, :serving)
 }
 
 test "a filling mirror goes back to a member it had caught up with, if that may have inherited" {
@@ -361,4 +362,81 @@ test "a write is lost with the last disk that has heard of it, whoever made it" 
   expect cluster.wipe(2).is_empty()
   _ = cluster.finish()
   expect cluster.status(each(0..3)) == :serving
+}
+
+test "a leaving mirror serves nothing, and is still leaving after a restart" {
+  var cluster = trio()
+  cluster.publish(2, harbor, "docks".bytes)
+  cluster.split([2])
+  cluster.retire(2)
+  cluster.crash(2)
+  expect cluster.retire(2) fails Refusal.already_leaving
+  cluster.restart(2)
+  _ = cluster.settle()
+  expect cluster.look_up(2, harbor) fails Refusal.leaving
+  expect cluster.publish(2, airport, "runway".bytes) fails Refusal.leaving
+  expect cluster.withdraw(2, harbor) fails Refusal.leaving
+
+  cluster.heal()
+  _ = cluster.settle()
+  expect cluster.status(2) == :gone and cluster.look_up(0, harbor) == image("docks")
+}
+
+test "leaving mirrors repair each other, so either can hand over for both" {
+  var cluster = trio()
+  cluster.join("d")
+  cluster.split([2, 3])
+  cluster.publish(2, harbor, "docks".bytes)
+  cluster.retire(2)
+  cluster.retire(3)
+  _ = cluster.settle()
+  expect cluster.wipe(2).is_empty() and cluster.status(2) == :gone
+
+  _ = cluster.finish()
+  expect cluster.status(3) == :gone and cluster.look_up(0, harbor) == image("docks")
+}
+
+test "a filling mirror goes back to a member that a leaving one may have handed over to" {
+  var cluster = trio(seed: each(0..4))
+  cluster.split([0])
+  cluster.publish(0, harbor, "docks".bytes)
+  cluster.join("d")
+  _ = cluster.settle()
+  cluster.split([0, 1])
+  cluster.retire(0)
+  _ = cluster.settle()
+  expect cluster.status(0) == :gone and cluster.status(3) == :filling
+
+  cluster.heal()
+  _ = cluster.settle()
+  expect cluster.look_up(3, harbor) == image("docks")
+}
+
+test "a map can move wholly to new mirrors while they're still filling" (seed: u32) {
+  var cluster = trio(stormy, Int(seed))
+  for id in 0..3 {
+    cluster.publish(id, tiles.numbered(id) else panic("it's on the map"), "by {id}".bytes)
+  }
+
+  cluster.join("d")
+  cluster.join("e")
+  for id in 0..3 { cluster.retire(id) }
+  _ = cluster.settle()
+  expect cluster.roster.members == [3, 4]
+  for id in 0..3 {
+    expect cluster.look_up(3, tiles.numbered(id) else panic("it's on the map")) == image("by {id}")
+  }
+}
+
+test "steady writing doesn't keep two mirrors leaving" {
+  var cluster = pair(each(Faults { delay: 1s }, stormy), depth: each(0, 1, 4))
+  cluster.join("c")
+  cluster.join("d")
+  _ = cluster.settle()
+  for id in 2..4 {
+    cluster.publish(id, harbor, "by {id}".bytes)
+    cluster.retire(id)
+  }
+
+  for id in 2..4 { expect cluster.write_until(id, :gone) }
 }

@@ -39,6 +39,7 @@ fn take_step(edit cluster: Cluster, step: Step, written: [Tile]) {
     :restart(id) => cluster.restart(id)
     :join(name) => cluster.join(name)
     :wipe(id) => for write in cluster.wipe(id) { print_row("lost: {describe_write(write)}") }
+    :retire(id) => cluster.retire(id)
     :split(ids) => cluster.split(ids)
     :heal => cluster.heal()
     :wait(span) => cluster.run_for(span)

@@ -19,6 +19,7 @@ pub table Offense  | description: Str {
   needless_descent | "descended where no fingerprints disagreed"
   needless_version | "sent a version that its peer had said it knew of"
   served_early     | "began to serve before it had heard of an earlier write"
+  left_early       | "left before a staying member had heard all that it had"
   written_off      | "knows of a write that was listed as lost"
   uncalled_for     | "sent a reply that the message didn't call for"
 }
@@ -177,6 +178,17 @@ pub fn Referee.end_filling(edit self, mirror: Mirror) {
       }
 
       fail Violation { mirror: mirror.id, place: :tile(write.version.tile), offense }
+    }
+  }
+}
+
+// Checks a leaving mirror as it goes, against the disk of the member that it handed over to.
+pub fn inspect_handover(mirror: Mirror, heir: Saved) {
+  for leaf, bucket in mirror.buckets {
+    for author, serial in bucket.seen.latest {
+      if not has_heard_of(heir, leaf, Stamp { author, serial }) {
+        fail Violation { mirror: mirror.id, place: :branch(leaf), offense: :left_early }
+      }
     }
   }
 }

@@ -203,3 +203,14 @@ test "a write that another mirror knows of may not be listed as lost" {
     ..,
   }
 }
+
+test "a mirror may not go until its heir has heard of all its writes, even purged ones" {
+  var mirror = mirror_with_harbor()
+  earlier = copy mirror.buckets
+  inspect_handover(mirror, earlier)
+  expect inspect_handover(mirror, Map()) fails Violation { offense: :left_early, .. }
+
+  _ = mirror.withdraw(harbor, at(0))
+  _ = mirror.purge(at(30))
+  expect inspect_handover(mirror, earlier) fails Violation { offense: :left_early, .. }
+}

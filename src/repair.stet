@@ -274,7 +274,14 @@ pub fn Mirror.descend(self, branch: Branch) -> Message {
   }
 }
 
-fn Mirror.patch_for(self, leaf: Branch, peer: Seen) -> Patch {
+// Says whether a peer that has seen this much of a leaf has heard of all that this mirror has
+// there.
+pub fn Mirror.is_covered_by(self, leaf: Branch, peer: Seen) -> Bool {
+  bucket = @buckets.get(leaf) else return true
+  peer.has_all(bucket.seen)
+}
+
+pub fn Mirror.patch_for(self, leaf: Branch, peer: Seen) -> Patch {
   claim @is_patch_for(result, leaf, peer)
 
   if @buckets.get(leaf) is some(bucket) {

@@ -3,11 +3,13 @@
 import ./mirrors
 import ./stamps { DiskId, MirrorId }
 
-// Counts the changes to the list. Each message says which edition it was sent under, and a new disk
-// is numbered by the edition that brings it in.
+// Counts the disks that have come and gone. Each message says which edition it was sent under, and
+// a new disk is numbered by the edition that brings it in.
 pub type Edition = Size
 
-data Seat { disk: DiskId }
+pub type Membership = staying | leaving | gone
+
+data Seat { disk: DiskId, membership: Membership = :staying }
 
 pub type Roster {
   pub readonly edition: Edition,
@@ -25,6 +27,10 @@ pub fn Roster.new(size: Size) -> Roster {
 
 pub fn Roster.disk_of(self, id: MirrorId) -> DiskId { @seats[id].disk }
 
+pub fn Roster.membership(self, id: MirrorId) -> Membership { @seats[id].membership }
+
+pub fn Roster.is_staying(self, id: MirrorId) -> Bool { @membership(id) is :staying }
+
 pub fn Roster.join(edit self) -> MirrorId {
   id = @seats.size
   @edition += 1
@@ -38,10 +44,27 @@ pub fn Roster.replace_disk(edit self, id: MirrorId) {
   @seats[id].disk = @edition
 }
 
-// Says whether a message still counts. One from a disk that's been wiped doesn't, or it could bring
-// back a write that was listed as lost.
+// Returns false, and changes nothing, if fewer than two mirrors would stay.
+pub fn Roster.retire(edit self, id: MirrorId) -> Bool {
+  require @is_staying(id)
+
+  if @seats.count(seat => seat.membership is :staying) <= 2 { return false }
+  @seats[id].membership = :leaving
+  true
+}
+
+pub fn Roster.remove(edit self, id: MirrorId) {
+  require @membership(id) is :leaving
+
+  @edition += 1
+  @seats[id].membership = :gone
+  @members.retain(member => member != id)
+}
+
+// Says whether a message still counts. One from a disk that's been wiped or is gone doesn't, or it
+// could bring back a write that was listed as lost.
 pub fn Roster.heeds(self, sender: MirrorId, sent_under: Edition) -> Bool {
-  sent_under >= @seats[sender].disk
+  sent_under >= @disk_of(sender) and @membership(sender) is not :gone
 }
 
 // The member that this one begins a repair with in a round.

@@ -12,3 +12,13 @@ test "what a mirror sent before its wipe is ignored, and nothing else is" {
   expect roster.heeds(0, before) and not roster.heeds(1, before) and roster.heeds(1, roster.edition)
   expect roster.disk_of(1) > 1
 }
+
+test "two mirrors must stay, and one that's gone is neither heard nor called" {
+  var roster = Roster.new(3)
+  expect roster.retire(1) and not roster.retire(0) and roster.is_staying(0)
+  expect roster.heeds(1, roster.edition) and roster.partner(0, 0) == 1
+
+  roster.remove(1)
+  expect not roster.heeds(1, roster.edition)
+  expect roster.partner(0, each(0..3)) == 2 and roster.partner(2, each(0..3)) == 0
+}

@@ -14,6 +14,7 @@ pub type Step =
   | restart(MirrorId)
   | join(Text)
   | wipe(MirrorId)
+  | retire(MirrorId)
   | split(List<MirrorId>)
   | heal
   | wait(Span)
@@ -87,6 +88,7 @@ fn parse_step(words: [Str], names: [Text]) -> Step {
     ["restart", name] => :restart(id_of(name, names))
     ["join", name] => if names.has(name) { fail Problem.name_taken } else { :join(name) }
     ["wipe", name] => :wipe(id_of(name, names))
+    ["retire", name] => :retire(id_of(name, names))
     ["split", _, ..] => :split(words[1..].map(name => id_of(name, names)))
     ["heal"] => :heal
     ["wait", span] => :wait(span_of(span))

@@ -8,6 +8,7 @@ expect step_in("crash a") == :crash(0)
 expect step_in("restart a") == :restart(0)
 expect step_in("join d") == :join("d")
 expect step_in("wipe b") == :wipe(1)
+expect step_in("retire c") == :retire(2)
 expect step_in("expect b filling") == :check_status(1, :filling)
 expect step_in("split c a") == :split([2, 0])
 expect step_in("heal") == :heal

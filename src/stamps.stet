@@ -54,6 +54,10 @@ pub fn Seen.add_all(edit self, other: Seen) {
   }
 }
 
+pub fn Seen.has_all(self, other: Seen) -> Bool {
+  other.latest.all((author, serial) => @has(Stamp { author, serial }))
+}
+
 // Lists the stamps that are here, and not in the other.
 pub fn Seen.beyond(self, other: Seen) -> List<Stamp> {
   var stamps = List<Stamp>()

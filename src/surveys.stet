@@ -1,11 +1,12 @@
-// How a filling mirror finds out that it has caught up with its peers.
+// How a filling mirror finds out that it has caught up with its peers, and a leaving one that a
+// peer has caught up with it.
 //
 // It can't wait for their roots to match its own, which may never happen while publishers write.
 // So for each peer it keeps the branches that are still *open*, at first just the root:
 //
 //   poll   "what are your fingerprints for these branches?"
 //   tell   the answer. A branch that matches is closed, and one that doesn't gives way to its children
-//   ask    at an open leaf that differs, an ordinary repair, whose patch closes the leaf
+//   ask    at an open leaf that differs, an ordinary repair, whose patch can close the leaf
 //
 // Later writes don't reopen a branch, so there's only so much to do. A survey is saved with the
 // buckets, and outlasts a crash.
@@ -14,37 +15,55 @@ import ./mirrors { Digest, Message, Mirror }
 import ./rosters { Edition, Roster }
 import ./stamps { MirrorId }
 
+type Goal = fill | hand_over
+
 pub type Survey {
-  since: Edition,  // Messages that were sent under an earlier one close nothing.
+  goal: Goal,
+  since: Edition,                            // Messages that were sent before it close nothing.
   open: Map<MirrorId, Set<Branch>> = Map(),  // It has no entry for a peer until it begins with it.
 }
 
-pub fn Survey.to_fill(edition: Edition) -> Survey { Survey { since: edition } }
+pub fn Survey.to_fill(edition: Edition) -> Survey { Survey { goal: :fill, since: edition } }
 
-pub fn Survey.is_done_with(self, peer: MirrorId) -> Bool {
+pub fn Survey.to_hand_over(edition: Edition) -> Survey {
+  Survey { goal: :hand_over, since: edition }
+}
+
+fn Survey.is_done_with(self, peer: MirrorId) -> Bool {
   @open.get(peer) is some(branches) and branches.is_empty()
 }
 
-// Says whether the mirror may begin to serve.
-pub fn Survey.is_over(self, id: MirrorId, roster: Roster) -> Bool {
-  roster.members.all(peer => peer == id or @is_done_with(peer))
+// Says whether there's more to find out from another member.
+pub fn Survey.needs(self, peer: MirrorId, roster: Roster) -> Bool {
+  not @is_done_with(peer) and (@goal is :fill or roster.is_staying(peer))
 }
 
-// Call this when a peer's disk has been wiped. What it still had for this mirror may have passed to
-// any other peer, even one that was done with, so the survey begins again.
+// Says whether the mirror may begin to serve, or may go.
+pub fn Survey.is_over(self, id: MirrorId, roster: Roster) -> Bool {
+  match @goal {
+    :fill => roster.members.all(peer => peer == id or @is_done_with(peer))
+    :hand_over => roster.members.any(peer => roster.is_staying(peer) and @is_done_with(peer))
+  }
+}
+
+// Call this when a peer's disk has been wiped, or is gone.
 pub fn Survey.note_loss(edit self, peer: MirrorId, edition: Edition) {
-  if not @is_done_with(peer) {
-    @since = edition
-    @open.clear()
+  match @goal {
+    // What it still had for this mirror may have passed to any other, even one that was done with.
+    :fill => if not @is_done_with(peer) {
+      @since = edition
+      @open.clear()
+    }
+    :hand_over => _ = @open.swap_remove(peer)
   }
 }
 
 // Returns a round's polls. It begins with one peer in a round, and not with all of them at once, or
 // each would send an empty mirror the whole map.
-pub fn Survey.polls(edit self, partner: MirrorId) -> List<(MirrorId, Message)> {
+pub fn Survey.polls(edit self, partner: MirrorId, roster: Roster) -> List<(MirrorId, Message)> {
   _ = @open.get_or_insert(partner, Set.of([digests.root]))
   @open.filter_map((peer, branches) => {
-    if branches.is_empty() { none } else { (peer, Message.poll(branches.keys())) }
+    if @needs(peer, roster) { (peer, Message.poll(branches.keys())) } else { none }
   })
 }
 
@@ -52,21 +71,42 @@ pub fn Survey.polls(edit self, partner: MirrorId) -> List<(MirrorId, Message)> {
 pub fn Survey.receive(
   edit self,
   edit mirror: Mirror,
+  roster: Roster,
   sender: MirrorId,
   sent_under: Edition,
   message: Message,
 ) -> List<Message> {
-  replies = mirror.receive(message)
-  if sent_under < @since { return replies }
-
-  edit open = @open.get(sender) else return replies
   match message {
-    :tell(theirs) => return narrow(edit open, mirror, theirs)
-    :offer(leaf, _) | :finish(leaf, _) => _ = open.swap_remove(leaf)
-    :compare(_) | :ask(_, _) | :poll(_) => {}
-  }
+    :tell(theirs) if sent_under >= @since => {
+      edit open = @open.get(sender) else return []
+      narrow(edit open, mirror, theirs)
+    }
+    :offer(leaf, _) | :finish(leaf, _) if @goal is :fill => {
+      replies = mirror.receive(message)
+      if sent_under >= @since { @close(sender, leaf) }
+      replies
+    }
+    // A leaving mirror takes nothing from those that stay, or it could always have more to hand on.
+    :offer(leaf, patch) | :finish(leaf, patch) if roster.is_staying(sender) => {
+      if mirror.is_covered_by(leaf, patch.seen) {
+        @close(sender, leaf)
+      } else if message is :offer(_, _) {
+        return [:finish(leaf, mirror.patch_for(leaf, patch.seen))]
+      }
 
-  replies
+      []
+    }
+    // What it takes from another leaving mirror has to be handed on too.
+    :offer(leaf, _) | :finish(leaf, _) => {
+      for _, edit open in @open { open.add(leaf) }
+      mirror.receive(message)
+    }
+    :compare(_) | :ask(_, _) | :poll(_) | :tell(_) => mirror.receive(message)
+  }
+}
+
+fn Survey.close(edit self, peer: MirrorId, leaf: Branch) {
+  if edit @open.get(peer) is some(open) { open.swap_remove(leaf) }
 }
 
 // Closes the open branches that match, and returns the messages that follow up the rest.

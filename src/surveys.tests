@@ -2,6 +2,8 @@ import ./digests { Depth }
 import ./helpers { airport, at, harbor, image }
 import ./mirrors { Policy }
 
+const trio = Roster.new(3)
+
 fn new_mirror(id: MirrorId, depth: Depth = 2) -> Mirror {
   Mirror.start(id, id, Policy { depth, marker_life: 30s }, Map())
 }
@@ -15,14 +17,14 @@ fn Survey.talk(
   meddle: fn(edit Mirror),
 ) -> List<Message> {
   var all = List<Message>()
-  var outgoing = @polls(peer.id).filter(((to, _)) => to == peer.id).map(((_, poll)) => poll)
+  var outgoing = @polls(peer.id, trio).filter(((to, _)) => to == peer.id).map(((_, poll)) => poll)
   while not outgoing.is_empty() {
     meddle(edit peer)
     var incoming = List<Message>()
     for message in outgoing { incoming.append(peer.receive(message)) }
     all.append(replace(edit outgoing, []))
     for message in incoming {
-      outgoing.append(@receive(edit mirror, peer.id, @since, message))
+      outgoing.append(@receive(edit mirror, trio, peer.id, @since, message))
     }
 
     all.append(incoming)
@@ -34,13 +36,13 @@ fn Survey.talk(
 test "to check a peer that has the same takes one fingerprint, and each peer has to be checked" {
   var survey = Survey.to_fill(0), mirror = new_mirror(0)
   for id in 1..3 {
-    expect not survey.is_over(0, Roster.new(3))
+    expect not survey.is_over(0, trio)
     var peer = new_mirror(id)
     expect survey.talk(edit mirror, edit peer, _ => {})
       == [Message.poll([digests.root]), :tell([peer.digest(digests.root)])]
   }
 
-  expect survey.is_over(0, Roster.new(3)) and survey.polls(1).is_empty()
+  expect survey.is_over(0, trio) and survey.polls(1, trio).is_empty()
 }
 
 test "one difference costs one path, even if its marker was purged" {
@@ -72,12 +74,12 @@ test "a mirror catches up with a peer that writes between every two messages" {
 test "a leaf that differs stays open until its patch arrives" {
   var survey = Survey.to_fill(0), mirror = new_mirror(0, depth: 0), peer = new_mirror(1, depth: 0)
   _ = peer.publish(harbor, "docks".bytes, at(0))
-  _ = survey.polls(1)
-  [ask] =
-    survey.receive(edit mirror, 1, 0, :tell([peer.digest(digests.root)])) else panic("it asks")
+  _ = survey.polls(1, trio)
+  [ask] = survey.receive(edit mirror, trio, 1, 0, :tell([peer.digest(digests.root)]))
+    else panic("it asks")
   expect not survey.is_done_with(1)
 
-  _ = survey.receive(edit mirror, 1, 0, peer.receive(ask)[0])
+  _ = survey.receive(edit mirror, trio, 1, 0, peer.receive(ask)[0])
   expect survey.is_done_with(1)
 }
 
@@ -93,9 +95,48 @@ test "losing a peer that wasn't done with undoes the survey, and late answers do
   survey.note_loss(3, 6)
   expect not survey.is_done_with(1)
 
-  _ = survey.polls(1)
+  _ = survey.polls(1, trio)
   for sent_under in [5, 6] {
-    _ = survey.receive(edit mirror, 1, sent_under, :tell([peer.digest(digests.root)]))
+    _ = survey.receive(edit mirror, trio, 1, sent_under, :tell([peer.digest(digests.root)]))
     expect survey.is_done_with(1) == (sent_under == 6)
   }
+}
+
+test "a leaving mirror hands over to a peer that keeps writing, and takes nothing from it" {
+  depth = each(0, 1, 3)
+  var survey = Survey.to_hand_over(0), mirror = new_mirror(0, depth), peer = new_mirror(1, depth)
+  _ = mirror.publish(harbor, "docks".bytes, at(0))
+
+  // The first round gives it the tile, and the second shows that it has it.
+  for _ in 0..2 {
+    expect not survey.is_over(0, trio)
+    _ = survey.talk(edit mirror, edit peer, (edit busy) => {
+      _ = busy.publish(airport, "runway".bytes, at(1))
+    })
+  }
+
+  expect survey.is_over(0, trio)
+  expect peer.look_up(harbor) == image("docks") and mirror.look_up(airport) is none
+}
+
+test "a handover is undone if the peer is wiped or retires, or a leaving one brings more" {
+  var survey = Survey.to_hand_over(0), mirror = new_mirror(0), peer = new_mirror(1)
+  _ = survey.talk(edit mirror, edit peer, _ => {})
+  var roster = Roster.new(4)
+  expect survey.is_over(0, roster)
+
+  match each(0..3) {
+    0 => survey.note_loss(1, 5)
+    1 => expect roster.retire(1)
+    else => {
+      expect roster.retire(2)
+      var other = new_mirror(2)
+      _ = other.publish(harbor, "docks".bytes, at(0))
+      offer = other.receive(mirror.descend(mirror.leaf_of(harbor)))[0]
+      _ = survey.receive(edit mirror, roster, 2, 0, offer)
+      expect mirror.look_up(harbor) == image("docks")
+    }
+  }
+
+  expect not survey.is_over(0, roster)
 }
