@@ -27,6 +27,7 @@ data Node {
   clock_at_start: Moment,
   outbox: Outbox = Outbox.new(),
   survey: Survey? = none,  // It has one while it's filling or leaving.
+  filling_since: Duration? = none,
 }
 
 fn Node.disk(self) -> read Saved {
@@ -62,6 +63,7 @@ pub type Cluster {
   pub readonly network: Network,
   pub readonly referee: Referee,
   pub readonly roster: Roster,
+  pub readonly longest_filling: Duration = 0s,
   setup: Setup,
   nodes: List<Node>,
   clock_rng: random.Rng,  // Sets the clocks of mirrors that join.
@@ -173,6 +175,14 @@ fn Cluster.empty_node(self, id: MirrorId, clock_at_start: Moment) -> Node {
     state: :running(Mirror.start(id, @roster.disk_of(id), @setup.policy, Map())),
     clock_at_start,
     survey: Survey.to_fill(@roster.edition),
+    filling_since: @now,
+  }
+}
+
+// Call this when any filling ends, or is cut short.
+fn Cluster.time_filling(edit self, id: MirrorId) {
+  if @nodes[id].filling_since.take() is some(start) {
+    @longest_filling = max(@longest_filling, @now - start)
   }
 }
 
@@ -181,6 +191,7 @@ pub fn Cluster.wipe(edit self, id: MirrorId) -> List<Version> {
   @refuse_if_gone(id)
   lost = @referee.write_off(id, @known_only_to(id))
   if @roster.is_staying(id) {
+    @time_filling(id)
     @roster.replace_disk(id)
     @note_loss(id)
     @nodes[id] = @empty_node(id, @nodes[id].clock_at_start)
@@ -196,6 +207,7 @@ pub fn Cluster.retire(edit self, id: MirrorId) {
   @refuse_if_gone(id)
   if not @roster.is_staying(id) { fail Refusal.already_leaving }
   if not @roster.retire(id) { fail Refusal.too_few_would_stay }
+  @time_filling(id)
   @nodes[id].survey = Survey.to_hand_over(@roster.edition)
 }
 
@@ -321,6 +333,7 @@ fn Cluster.end_survey(edit self, id: MirrorId, peer: MirrorId) {
   if @roster.is_staying(id) {
     @referee.end_filling(mirror)
     @nodes[id].survey = none
+    @time_filling(id)
   } else {
     referee.inspect_handover(
       mirror,

@@ -440,3 +440,21 @@ test "steady writing doesn't keep two mirrors leaving" {
 
   for id in 2..4 { expect cluster.write_until(id, :gone) }
 }
+
+test "a filling is timed until it ends or is cut short" {
+  var cluster = trio()
+  cluster.run_for(5s)
+  cluster.split([0])
+  _ = cluster.wipe(0)
+  cluster.run_for(1m)
+  if each(true, false) { cluster.retire(0) } else { _ = cluster.wipe(0) }
+  cluster.run_for(10s)
+  _ = cluster.finish()
+  expect cluster.longest_filling == 1m
+
+  cluster.join("d")
+  cluster.split([3])
+  cluster.run_for(2m)
+  _ = cluster.finish()
+  expect 2m < cluster.longest_filling < 2m + 5s
+}

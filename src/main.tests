@@ -122,6 +122,34 @@ fn reported(output: Str, label: Str) -> Int? {
   (try line.words().last()).replace(",", "").to_int()
 }
 
+test "a storm reports on mirrors that come and go just if it's asked for any" with scenarios {
+  with_tool(() => {
+    command = "storm --mirrors 3 --tiles 20 --writes 100 --length 1m --loss 100 --crashes 0"
+    added = [
+      "mirrors joined",
+      "disks wiped",
+      "mirrors retired",
+      "writes lost with a disk",
+      "longest filling, in seconds",
+    ]
+    expect not run_command("{command} --joins 0").stdout.contains(added[0])
+    for option in ["--joins 2", "--wipes 2", "--retires 2"] {
+      output = run_command("{command} {option}").stdout
+      labels = output.lines().map(line => line.cut_text("  ").0)
+      expect labels[3] == "crashes" and labels[4..9] == added and labels[9] == "messages sent"
+
+      // The second retirement is refused. Nothing gets through, so a wipe loses all of a mirror's
+      // writes.
+      counts = added.map(label => reported(output, label) else panic("it has that row"))
+      expect match option {
+        "--joins 2" => counts is [2, 0, 0, 0, 1..=70]
+        "--wipes 2" => counts is [0, 2, 0, 1..=100, 1..=70]
+        else => counts is [0, 0, 1, 0, 0]
+      }
+    }
+  })
+}
+
 test "a storm reports as lost just what its trace shows not arriving" (
   seed: u32,
   loss: Percent,

@@ -1,5 +1,5 @@
-// A storm is a random run: publishers write all over the map while mirrors crash and the network
-// splits.
+// A storm is a random run: publishers write all over the map while mirrors crash, come and go,
+// and the network splits.
 import cli
 import random
 import unicode
@@ -18,18 +18,42 @@ pub data Storm {
   withdrawals: Percent = 30,  // percent of those that are withdrawals
   crashes: Size = 12,         // how many times a mirror is told to crash
   splits: Size = 4,           // how many times the network splits
+  joins: Size = 0,            // how many mirrors join
+  wipes: Size = 0,            // how many times a mirror's disk is destroyed
+  retires: Size = 0,          // how many times a mirror is told to retire
   outage: Span = 2m,          // the longest that a crash or a split lasts
   length: Span = 10m,         // how long the storm lasts
 }
 
 pub Storm is cli.Cli
 
-type Event = write | crash(MirrorId) | restart(MirrorId) | split | heal
+// Crashes are numbered, so that each restart finds its mirror. `pick` chooses one, by counting
+// around the members of the moment.
+type Event =
+  | write
+  | crash(number: Size, pick: Int)
+  | restart(number: Size)
+  | split
+  | heal
+  | join
+  | wipe
+  | retire
 
-// A write is refused if its mirror is down, or has no image to withdraw.
-data Tally { published: Int = 0, withdrawn: Int = 0, refused_writes: Int = 0, crashes: Int = 0 }
+data Tally {
+  published: Int = 0,
+  withdrawn: Int = 0,
+  refused_writes: Int = 0,  // Its mirror wasn't serving, or had no image to withdraw.
+  crashes: Int = 0,
+  joined: Int = 0,
+  wiped: Int = 0,
+  retired: Int = 0,
+  lost_writes: Int = 0,
+  victims: Map<Size, MirrorId> = Map(),  // The mirror that each crash picked.
+}
 
-pub fn Storm.names(self) -> Names { List.filled_by(@mirrors, id => "m{id + 1}") }
+pub fn Storm.names(self) -> Names { List.filled_by(@mirrors, name_of) }
+
+fn name_of(id: MirrorId) -> Text { "m{id + 1}" }
 
 // Runs the storm, lets the cluster recover, and describes how it went.
 pub fn Storm.run(self, edit cluster: Cluster, seed: Int) -> Text {
@@ -45,18 +69,22 @@ pub fn Storm.run(self, edit cluster: Cluster, seed: Int) -> Text {
 
   cluster.run_for(@length - cluster.now)
   time_to_agree = cluster.finish()
-  report(cluster, tally, time_to_agree)
+  @report(cluster, tally, time_to_agree)
 }
 
 fn Storm.schedule(self, edit rng: random.Rng) -> List<(Duration, Event)> {
   var events = List<(Duration, Event)>()
   for _ in 0..@writes { events.push((random_span(edit rng, @length), :write)) }
-  for _ in 0..@crashes {
-    id = rng.below(@mirrors)
-    events.append(@draw_outage(edit rng, :crash(id), :restart(id)))
+  for number in 0..@crashes {
+    pick = rng.below(@mirrors + @joins)
+    events.append(@draw_outage(edit rng, :crash(number, pick), :restart(number)))
   }
 
   for _ in 0..@splits { events.append(@draw_outage(edit rng, :split, :heal)) }
+  for (count, event) in [(@joins, Event.join), (@wipes, Event.wipe), (@retires, Event.retire)] {
+    for _ in 0..count { events.push((random_span(edit rng, @length), event)) }
+  }
+
   events.retain(((time, _)) => time <= @length)
   events.sort_by(((time, _)) => time)
   events
@@ -81,7 +109,7 @@ fn Storm.carry_out(
 ) {
   match event {
     :write => {
-      id = rng.below(@mirrors)
+      id = any_member(cluster, edit rng)
       tile = tiles.numbered(rng.below(@tiles)) else panic("the map has at least that many tiles")
       if rng.below(100) < @withdrawals {
         cluster.withdraw(id, tile)
@@ -91,26 +119,57 @@ fn Storm.carry_out(
         tally.published += 1
       }
     }
-    :crash(id) => {
+    :crash(number, pick) => {
+      id = cluster.roster.members[pick % cluster.roster.members.size]
+      tally.victims[number] = id
       cluster.crash(id)
       tally.crashes += 1
     }
-    :restart(id) => cluster.restart(id)
+    :restart(number) => cluster.restart(tally.victims[number])
     :split => {
-      count = rng.between(1, @mirrors - 1)
-      cluster.split(rng.sample(List.filled_by(@mirrors, id => id), count))
+      count = rng.between(1, cluster.roster.members.size - 1)
+      cluster.split(rng.sample(cluster.roster.members, count))
     }
     :heal => cluster.heal()
+    :join => {
+      cluster.join(name_of(cluster.names.size))
+      tally.joined += 1
+    }
+    :wipe => {
+      tally.lost_writes += cluster.wipe(any_member(cluster, edit rng)).size
+      tally.wiped += 1
+    }
+    :retire => {
+      cluster.retire(any_member(cluster, edit rng))
+      tally.retired += 1
+    }
   }
 }
 
-fn report(cluster: Cluster, tally: Tally, time_to_agree: Duration) -> Text {
+fn any_member(cluster: Cluster, edit rng: random.Rng) -> MirrorId {
+  cluster.roster.members[rng.below(cluster.roster.members.size)]
+}
+
+fn Storm.report(self, cluster: Cluster, tally: Tally, time_to_agree: Duration) -> Text {
   traffic = cluster.network.traffic
-  counts: List<(Str, Int)> = [
+  var counts: List<(Str, Int)> = [
     ("images published", tally.published),
     ("tiles withdrawn", tally.withdrawn),
     ("writes refused (mirror down, or nothing to withdraw)", tally.refused_writes),
     ("crashes", tally.crashes),
+  ]
+
+  if @joins > 0 or @wipes > 0 or @retires > 0 {
+    counts.append([
+      ("mirrors joined", tally.joined),
+      ("disks wiped", tally.wiped),
+      ("mirrors retired", tally.retired),
+      ("writes lost with a disk", tally.lost_writes),
+      ("longest filling, in seconds", cluster.longest_filling.round_up(1s).seconds()),
+    ])
+  }
+
+  counts.append([
     ("messages sent", traffic.sent),
     ("  lost, or stopped by a split or a crash", traffic.lost),
     ("  repeated", traffic.repeated),
@@ -120,7 +179,7 @@ fn report(cluster: Cluster, tally: Tally, time_to_agree: Duration) -> Text {
     ("old copies dropped after their marker was gone", cluster.referee.dropped_without_marker),
     ("seconds to agree once the storm was over", time_to_agree.seconds()),
     ("tiles on every mirror at the end", cluster.referee.live_tile_count()),
-  ]
+  ])
 
   rows: List<List<Text>> = counts.map(((label, count)) => [label, count.with_commas()])
   unicode.format_table(rows, [:left, :right])

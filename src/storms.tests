@@ -87,3 +87,28 @@ test "repeats add nothing to what the mirrors send" (seed: u32, repeat: Percent,
     after(small, Setup { ..setup_with(Int(seed), Faults { repeat }), policy }).network.traffic
   expect echoed.sent == plain.sent and echoed.images == plain.images
 }
+
+test "the rules hold while mirrors come and go, and all that stay end up serving the same map" (
+  seed: u32,
+  joins: Few,
+  wipes: Few,
+  retires: Few,
+  depth: Few,
+) {
+  set_time_limit(120s)
+  storm = Storm { ..small, mirrors: 3, joins, wipes: 2 * wipes, retires }
+  cluster =
+    after(storm, Setup { ..setup_with(Int(seed)), policy: Policy { depth, marker_life: 3s } })
+
+  pool = List.filled_by(storm.tiles, number => tiles.numbered(number) else panic("on the map"))
+  maps = cluster.roster.members.map(id => pool.map(tile => cluster.look_up(id, tile)))
+  expect maps.size >= 2 and maps.all(map => map == maps[0])
+  expect maps[0].count(shown => shown is not none) == cluster.referee.live_tile_count()
+}
+
+test "the rules hold when mirrors come and go at one instant, or every message meets a fault" {
+  storm = Storm { ..small, joins: 4, wipes: 4, retires: 6, length: each(0s, 20s) }
+  faults = each(Faults { loss: 100 }, Faults { repeat: 100 }, Faults { late: 100, late_by: 20s })
+  cluster = after(storm, setup_with(each(0..3), faults))
+  expect cluster.roster.members.all(id => cluster.status(id) is :serving)
+}
