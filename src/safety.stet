@@ -13,7 +13,7 @@
 import ./buckets { Version }
 import ./digests { Branch }
 import ./mirrors { Message, Mirror, Policy }
-import ./stamps { DiskId, MirrorId, Stamp }
+import ./stamps { DiskId, MirrorId, Seen, Stamp }
 import ./tiles { Tile }
 
 // The later write replaced or withdrew the earlier one.
@@ -246,6 +246,13 @@ pub fn World.begin_repair(edit self, id: DiskId) {
   require id < @mirrors.size
 
   @network.push(@mirrors[id].begin_repair())
+}
+
+// A leaving mirror answers an offer with a patch of its own, without taking the offer in.
+pub fn World.hand_on(edit self, id: DiskId, leaf: Branch, peer: Seen) {
+  require id < @mirrors.size
+
+  @network.push(:finish(leaf, @mirrors[id].patch_for(leaf, peer)))
 }
 
 pub fn World.deliver(edit self, position: Size, to: DiskId) {
