@@ -23,8 +23,9 @@ pub data Faults {
 
 pub data Packet { from: MirrorId, to: MirrorId, sent_under: Edition, message: Message }
 
-// `order` breaks ties, so that a run doesn't depend on how the heap is laid out.
-pub data Flight { arrival: Duration, order: Int, packet: Packet }
+// `order` breaks ties, so that a run doesn't depend on how the heap is laid out. The packet is
+// boxed because the heap moves flights about, which is much of what a quiet round costs.
+pub data Flight { arrival: Duration, order: Int, packet: Box<Packet> }
 
 fn lands_first(a: Flight, b: Flight) -> Bool { (a.arrival, a.order) < (b.arrival, b.order) }
 
@@ -93,7 +94,7 @@ fn Network.launch(edit self, now: Duration, take packet: Packet) {
     @last_delayed_arrival = max(@last_delayed_arrival, arrival)
   }
 
-  @flights.push(Flight { arrival, order: @flight_count, packet }, lands_first)
+  @flights.push(Flight { arrival, order: @flight_count, packet: Box.of(packet) }, lands_first)
   @flight_count += 1
 }
 

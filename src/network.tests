@@ -36,7 +36,7 @@ test "nothing arrives early" {
   var network = Network.new(Faults {}, random.new(1))
   expect network.send(1s, packet(0, 1))
   expect network.land(1009ms) is none
-  expect network.land(1010ms)?.packet == packet(0, 1)
+  expect network.land(1010ms)?.packet.value == packet(0, 1)
 }
 
 test "a split stops messages between its sides, and not within them" {
