@@ -277,6 +277,10 @@ pub fn Mirror.descend(self, branch: Branch) -> Message {
 // Says whether a peer that has seen this much of a leaf has heard of all that this mirror has
 // there.
 pub fn Mirror.is_covered_by(self, leaf: Branch, peer: Seen) -> Bool {
+  claim result == every stamp: Stamp {
+    if @has_seen(leaf, stamp) { peer.has(stamp) }
+  }
+
   bucket = @buckets.get(leaf) else return true
   peer.has_all(bucket.seen)
 }

@@ -16,8 +16,18 @@ pub type Roster {
   pub readonly members: List<MirrorId>,  // In the order that they were named.
   seats: List<Seat>,                     // One for each mirror that was ever named.
 }
+  claim @seats.count(seat => seat.membership is :staying) >= 2
+  // No disk has the number of an earlier one, and what an earlier one sent is never heeded again.
+  claim every seat in @seats { seat.disk <= @edition }
+  claim every method {
+    @edition >= old @edition and @seats.size >= old @seats.size and every id, seat in @seats {
+      seat.disk > old @edition or (id < old @seats.size and seat.disk == (old @seats)[id].disk)
+    }
+  }
 
 pub fn Roster.new(size: Size) -> Roster {
+  require size >= 2
+
   Roster {
     edition: size,
     members: List.filled_by(size, id => id),
@@ -40,6 +50,8 @@ pub fn Roster.join(edit self) -> MirrorId {
 }
 
 pub fn Roster.replace_disk(edit self, id: MirrorId) {
+  claim every sent_under in 0..=old @edition { not @heeds(id, sent_under) }
+
   @edition += 1
   @seats[id].disk = @edition
 }

@@ -55,6 +55,11 @@ pub fn Seen.add_all(edit self, other: Seen) {
 }
 
 pub fn Seen.has_all(self, other: Seen) -> Bool {
+  claim result == every stamp: Stamp {
+    if other.has(stamp) { @has(stamp) }
+  }
+
+  prove every author, serial in other.latest { other.has(Stamp { author, serial }) }
   other.latest.all((author, serial) => @has(Stamp { author, serial }))
 }
 

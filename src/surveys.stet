@@ -109,18 +109,40 @@ fn Survey.close(edit self, peer: MirrorId, leaf: Branch) {
   if edit @open.get(peer) is some(open) { open.swap_remove(leaf) }
 }
 
+spec fn is_open(open: Set<Branch>, leaf: Branch) -> Bool {
+  any branch in open { branch.covers(leaf) }
+}
+
+spec fn is_matched(mirror: Mirror, theirs: [Digest], leaf: Branch) -> Bool {
+  any digest in theirs {
+    digest.branch.covers(leaf) and digest == mirror.digest(digest.branch)
+  }
+}
+
 // Closes the open branches that match, and returns the messages that follow up the rest.
 fn narrow(edit open: Set<Branch>, mirror: Mirror, theirs: [Digest]) -> List<Message> {
+  // No leaf is skipped. It stays open unless the peer's fingerprint matched, there or above it.
+  claim every leaf: Branch {
+    if leaf.level == mirror.policy.depth and is_open(old open, leaf) {
+      is_open(open, leaf) or is_matched(mirror, theirs, leaf)
+    }
+  }
+
   var replies = List<Message>(), deeper = List<Branch>()
   for digest in theirs {
+    invariant every leaf: Branch {
+      if leaf.level == mirror.policy.depth and is_open(old open, leaf) {
+        is_open(open, leaf) or is_matched(mirror, theirs, leaf)
+      }
+    }
+
     branch = digest.branch
     if not open.has(branch) { continue }
 
     if digest == mirror.digest(branch) {
       open.swap_remove(branch)
     } else if branch.level < mirror.policy.depth {
-      open.swap_remove(branch)
-      open.extend(branch.children())
+      open_children(edit open, branch)
       deeper.append(branch.children())
     } else {
       replies.push(mirror.descend(branch))
@@ -129,4 +151,20 @@ fn narrow(edit open: Set<Branch>, mirror: Mirror, theirs: [Digest]) -> List<Mess
 
   if not deeper.is_empty() { replies.push(:poll(deeper)) }
   replies
+}
+
+fn open_children(edit open: Set<Branch>, branch: Branch) {
+  require branch.level < 15
+  claim every leaf: Branch {
+    if leaf.level > branch.level and is_open(old open, leaf) { is_open(open, leaf) }
+  } by {
+    if branch.covers(leaf) {
+      spec child = leaf.ancestor(branch.level + 1)
+      prove child == branch.child(child.prefix % 16)
+      prove open.has(child) and child.covers(leaf)
+    }
+  }
+
+  open.swap_remove(branch)
+  open.extend(branch.children())
 }
