@@ -13,7 +13,7 @@
 import ./digests { Branch }
 import ./mirrors { Digest, Message, Mirror }
 import ./rosters { Edition, Roster }
-import ./stamps { MirrorId }
+import ./stamps { MirrorId, Stamp }
 
 type Goal = fill | hand_over
 
@@ -29,6 +29,26 @@ pub fn Survey.to_hand_over(edition: Edition) -> Survey {
   Survey { goal: :hand_over, since: edition }
 }
 
+// Says whether the survey has yet to settle a leaf with a peer.
+spec fn Survey.awaits(self, peer: MirrorId, leaf: Branch) -> Bool {
+  if @open.get(peer) is some(open) { is_open(open, leaf) } else { true }
+}
+
+// Says whether a peer's message is grounds to settle a leaf, once the mirror has taken it in.
+spec fn Survey.is_settled_by(self, message: Message, mirror: Mirror, leaf: Branch) -> Bool {
+  match message {
+    :tell(theirs) => is_matched(mirror, theirs, leaf)
+    :offer(patched, patch) | :finish(patched, patch) => patched.covers(leaf)
+      and every stamp: Stamp {
+        match @goal {
+          :fill => if patch.seen.has(stamp) { mirror.has_seen(patched, stamp) }
+          :hand_over => if mirror.has_seen(patched, stamp) { patch.seen.has(stamp) }
+        }
+      }
+    :compare(_) | :ask(_, _) | :poll(_) => false
+  }
+}
+
 fn Survey.is_done_with(self, peer: MirrorId) -> Bool {
   @open.get(peer) is some(branches) and branches.is_empty()
 }
@@ -40,6 +60,18 @@ pub fn Survey.needs(self, peer: MirrorId, roster: Roster) -> Bool {
 
 // Says whether the mirror may begin to serve, or may go.
 pub fn Survey.is_over(self, id: MirrorId, roster: Roster) -> Bool {
+  claim if result and @goal is :fill {
+    every peer in roster.members {
+      peer == id or every leaf: Branch { not @awaits(peer, leaf) }
+    }
+  }
+
+  claim if result and @goal is :hand_over {
+    any peer in roster.members {
+      roster.is_staying(peer) and every leaf: Branch { not @awaits(peer, leaf) }
+    }
+  }
+
   match @goal {
     :fill => roster.members.all(peer => peer == id or @is_done_with(peer))
     :hand_over => roster.members.any(peer => roster.is_staying(peer) and @is_done_with(peer))
@@ -61,6 +93,12 @@ pub fn Survey.note_loss(edit self, peer: MirrorId, edition: Edition) {
 // Returns a round's polls. It begins with one peer in a round, and not with all of them at once, or
 // each would send an empty mirror the whole map.
 pub fn Survey.polls(edit self, partner: MirrorId, roster: Roster) -> List<(MirrorId, Message)> {
+  claim every peer: MirrorId, leaf: Branch {
+    if (old self).awaits(peer, leaf) { @awaits(peer, leaf) }
+  } by {
+    prove digests.root.covers(leaf)
+  }
+
   _ = @open.get_or_insert(partner, Set.of([digests.root]))
   @open.filter_map((peer, branches) => {
     if @needs(peer, roster) { (peer, Message.poll(branches.keys())) } else { none }
@@ -76,6 +114,26 @@ pub fn Survey.receive(
   sent_under: Edition,
   message: Message,
 ) -> List<Message> {
+  // A leaf is only settled with a peer by a recent message from that peer, which bears it out.
+  claim every peer: MirrorId, leaf: Branch {
+    if leaf.level == mirror.policy.depth
+        and (old self).awaits(peer, leaf)
+        and not @awaits(peer, leaf) {
+      peer == sender
+        and (sent_under >= @since or @goal is :hand_over)
+        and @is_settled_by(message, mirror, leaf)
+    }
+  }
+
+  // Whatever a leaving mirror learns, it has to hand on, whichever peer it hands over to.
+  claim if @goal is :hand_over {
+    every peer: MirrorId, leaf: Branch, stamp: Stamp {
+      if mirror.has_seen(leaf, stamp) and not (old mirror).has_seen(leaf, stamp) {
+        @awaits(peer, leaf)
+      }
+    }
+  }
+
   match message {
     :tell(theirs) if sent_under >= @since => {
       edit open = @open.get(sender) else return []
@@ -98,11 +156,19 @@ pub fn Survey.receive(
     }
     // What it takes from another leaving mirror has to be handed on too.
     :offer(leaf, _) | :finish(leaf, _) => {
-      for _, edit open in @open { open.add(leaf) }
+      @reopen(leaf)
       mirror.receive(message)
     }
     :compare(_) | :ask(_, _) | :poll(_) | :tell(_) => mirror.receive(message)
   }
+}
+
+fn Survey.reopen(edit self, leaf: Branch) {
+  claim every peer: MirrorId, other: Branch {
+    if other == leaf or (old self).awaits(peer, other) { @awaits(peer, other) }
+  }
+
+  for _, edit open in @open { open.add(leaf) }
 }
 
 fn Survey.close(edit self, peer: MirrorId, leaf: Branch) {
