@@ -59,7 +59,6 @@ pub fn Seen.has_all(self, other: Seen) -> Bool {
     if other.has(stamp) { @has(stamp) }
   }
 
-  prove every author, serial in other.latest { other.has(Stamp { author, serial }) }
   other.latest.all((author, serial) => @has(Stamp { author, serial }))
 }
 

@@ -95,8 +95,6 @@ pub fn Survey.note_loss(edit self, peer: MirrorId, edition: Edition) {
 pub fn Survey.polls(edit self, partner: MirrorId, roster: Roster) -> List<(MirrorId, Message)> {
   claim every peer: MirrorId, leaf: Branch {
     if (old self).awaits(peer, leaf) { @awaits(peer, leaf) }
-  } by {
-    prove digests.root.covers(leaf)
   }
 
   _ = @open.get_or_insert(partner, Set.of([digests.root]))
@@ -196,12 +194,6 @@ fn narrow(edit open: Set<Branch>, mirror: Mirror, theirs: [Digest]) -> List<Mess
 
   var replies = List<Message>(), deeper = List<Branch>()
   for digest in theirs {
-    invariant every leaf: Branch {
-      if leaf.level == mirror.policy.depth and is_open(old open, leaf) {
-        is_open(open, leaf) or is_matched(mirror, theirs, leaf)
-      }
-    }
-
     branch = digest.branch
     if not open.has(branch) { continue }
 
@@ -227,7 +219,6 @@ fn open_children(edit open: Set<Branch>, branch: Branch) {
     if branch.covers(leaf) {
       spec child = leaf.ancestor(branch.level + 1)
       prove child == branch.child(child.prefix % 16)
-      prove open.has(child) and child.covers(leaf)
     }
   }
 
