@@ -5,7 +5,7 @@
 // So for each peer it keeps the branches that are still *open*, at first just the root:
 //
 //   poll   "what are your fingerprints for these branches?"
-//   tell   the answer. A branch that matches is closed, and one that doesn't gives way to its children
+//   tell   the answer. A branch that matches is closed, and any other gives way to its children
 //   ask    at an open leaf that differs, an ordinary repair, whose patch can close the leaf
 //
 // Later writes don't reopen a branch, so there's only so much to do. A survey is saved with the
