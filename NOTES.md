@@ -1,15 +1,13 @@
 # Notes
 
 ## Open questions about the spec
-- **Does a leaving mirror take in new writes?** It has to repair until a staying member has heard
-  all that it has, and steady writing mustn't keep it from going. So it gives to everyone, but only
-  takes from other leaving mirrors. If it took from the rest, there could always be more to hand on.
-- **Does catching up with a member count for good?** We say yes, even if that member then crashes or
-  is wiped, with one exception. If a member is wiped or goes before the filling mirror has caught up
-  with it, its writes may have passed to any of the others. So the filling mirror checks them all
-  again, and one that's down or cut off by then holds it up.
-- **Is a filling mirror a staying member?** We say yes. It counts toward the two that must stay, as
-  a crashed one does, and a leaving mirror can hand over to it. So for a time nobody may be serving.
+- **Does a restore bring back writes that a wipe listed as lost?** We say no. They count as never
+  made, and publishers may have redone them. A lost withdrawal would also take away a live image,
+  against rules 2 and 6. So a restore leaves them out, and the mirror gets whatever they had replaced
+  from its peers. "Tiles in the backup" still counts their images, since it describes the backup.
+- **Does a restore replace what the mirror has already heard?** We say no, it adds to it. A filling
+  mirror may have heard of a withdrawal since the backup, or be the last to hold a write, so to
+  replace its disk would break rules 1 and 2.
 
 ## Rules that must always hold
 1. **A withdrawn tile never comes back.** Once a mirror has heard that an image was withdrawn or
@@ -18,7 +16,7 @@
 2. **No write is lost, except those that a wipe lists,** which are the ones that no other member had
    heard of. Otherwise an image only goes away if a publisher replaced or withdrew it, even if its
    mirror was away for longer than markers last. Retiring loses none, and a wiped mirror's new
-   writes are never taken for old ones.
+   writes are never taken for old ones. A listed write stays lost, even if it's in a backup.
 3. **Once the network settles, all members hold the same tiles,** and show the same image for each.
 4. **Every deletion marker is purged in the end,** even while a mirror is away, and stays purged.
 5. **Only differences travel.** Mirrors descend only where fingerprints disagree, and never reply
@@ -29,12 +27,19 @@
    start serving with an earlier live tile missing.
 7. **Filling and leaving end,** however steadily others write, if the mirror can reach those that it
    needs. A restart ends neither. At least two mirrors always stay.
+8. **A restored mirror doesn't ask its peers for an image that the backup gave it.**
+9. **A restore changes no other mirror's disk,** and leaves the backup as it was. Taking a backup has
+   no effect on anything but a later restore.
 
 ## Other rules that a user would notice
 - A withdrawal covers only the images that its mirror had heard of. Any other is kept, even if it's
   older or has the same bytes. A withdrawal at a mirror with no image of the tile is refused.
 - A mirror that returns with its disk, or is cut off, may serve and pass on an old copy until it
-  hears of the withdrawal. Restoring a disk from a backup isn't simulated.
+  hears of the withdrawal. A restored mirror may pass one on too, but doesn't serve it.
+- A write that's only in a backup is still lost in a wipe. Once it has been restored, that mirror has
+  heard of it, and passes it on like any other.
+- A restored mirror keeps its progress in filling. What it asked for before the restore may still
+  arrive.
 - A withdrawn address can be published again, before or after its marker is purged.
 - If rival images have the same time by their authors' clocks, the one from the mirror named last is
   shown. Clocks differ by up to `--skew`, so of two written that close together, either may be.
@@ -51,6 +56,11 @@
 - There's one split at a time: a new one replaces the last. Messages that were sent before a crash
   can still arrive, and those that reach a crashed mirror or a split are dropped.
 - A gone mirror's messages are ignored, like those that a wiped one sent before. Both count as lost.
+- A leaving mirror gives to everyone, but only takes new writes from other leaving mirrors.
+- Catching up with a member counts for good, even if it then crashes or is wiped. But if a member is
+  wiped or goes before a filling mirror has caught up with it, that mirror checks them all again.
+- A filling or crashed mirror counts toward the two that must stay, and a leaving mirror can hand
+  over to a filling one. So for a time nobody may be serving.
 - A filling mirror also waits for members that join after it. A leaving one needs an answer from a
   staying member, even if it has nothing to hand over. Both keep their progress through a crash.
 - `settle` also lets a filling mirror catch up with those it can reach, even if others hold it up.
