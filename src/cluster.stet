@@ -1,6 +1,7 @@
 // Runs mirrors on the simulated network, in simulated time, while the referee watches. Any method
 // that changes a mirror fails with a Violation if that breaks a rule.
 import random
+import ./backups { Backup }
 import ./buckets { Content, Image, Version }
 import ./digests { Branch }
 import ./mirrors { Message, Mirror, Policy, Saved }
@@ -47,6 +48,7 @@ pub table Status | refusal: Refusal? {
 }
 
 pub table Refusal     | description: Str {
+  serving             | "the mirror is serving"
   down                | "the mirror is down"
   filling             | "the mirror is filling"
   leaving             | "the mirror is leaving"
@@ -55,6 +57,7 @@ pub table Refusal     | description: Str {
   too_few_would_stay  | "two mirrors must stay"
   already_running     | "the mirror is already running"
   nothing_to_withdraw | "the mirror has no image of that tile"
+  no_backup           | "there is no backup"
 }
 
 pub type Cluster {
@@ -66,7 +69,8 @@ pub type Cluster {
   pub readonly longest_filling: Duration = 0s,
   setup: Setup,
   nodes: List<Node>,
-  clock_rng: random.Rng,  // Sets the clocks of mirrors that join.
+  backups: Map<MirrorId, Backup> = Map(),  // Each mirror's latest, which outlasts its disk.
+  clock_rng: random.Rng,                   // Sets the clocks of mirrors that join.
   round: Size = 0,
   turn: MirrorId = 0,
   turn_count: Size,  // A mirror that joins has its first turn in the next round.
@@ -241,6 +245,27 @@ fn Cluster.note_loss(edit self, id: MirrorId) {
   for edit node in @nodes {
     if edit node.survey is some(survey) { survey.note_loss(id, @roster.edition) }
   }
+}
+
+pub fn Cluster.back_up(edit self, id: MirrorId) {
+  @refuse_if_gone(id)
+  @backups[id] = Backup.of(@nodes[id].disk())
+}
+
+// Adds the source's latest backup to a filling mirror's disk. Returns how many tiles the backup
+// has.
+pub fn Cluster.restore(edit self, id: MirrorId, source: MirrorId) -> Int {
+  status = @status(id)
+  if status is not :filling { fail (status.refusal else Refusal.serving) }
+  backup = @backups.get(source) else fail Refusal.no_backup
+
+  :running(mirror) = edit @nodes[id].state else panic("it's filling")
+  for leaf, patch in backup.patches {
+    _ = mirror.receive(:finish(leaf, patch)) catch _ { panic("a backup suits any mirror") }
+    @referee.inspect(id, leaf, mirror.buckets[leaf].versions)
+  }
+
+  backup.tile_count()
 }
 
 // Cuts these mirrors off from the rest, in place of any earlier split.

@@ -458,3 +458,99 @@ test "a filling is timed until it ends or is cut short" {
   _ = cluster.finish()
   expect 2m < cluster.longest_filling < 2m + 5s
 }
+
+fn numbered(number: Int) -> Tile { tiles.numbered(number) else panic("it's on the map") }
+
+test "a restored mirror is only sent the images that its backup lacks" {
+  var cluster = pair(Faults {}, depth: each(0, 1, 3))
+  for number in 0..20 { cluster.publish(number % 2, numbered(number), "roads".bytes) }
+  _ = cluster.settle()
+  cluster.back_up(0)
+  cluster.publish(1, numbered(7), "rails".bytes)
+  _ = cluster.settle()
+
+  sent = cluster.network.traffic.images
+  _ = cluster.wipe(0)
+  expect cluster.restore(0, 0) == 20 and cluster.status(0) == :filling
+  _ = cluster.finish()
+  expect cluster.network.traffic.images - sent == 1
+  expect cluster.look_up(0, numbered(7)) == image("rails")
+}
+
+test "a restore changes no other disk and no backup, and a backup changes no disk" {
+  var cluster = trio(stormy)
+  cluster.publish(0, harbor, "docks".bytes)
+  cluster.join("d")
+  cluster.run_for(500ms)
+  before = copy cluster
+  cluster.back_up(0)
+  expect cluster.nodes == before.nodes
+
+  backups = copy cluster.backups
+  expect cluster.restore(3, 0) == 1 and cluster.shows(3, harbor) == image("docks")
+  expect cluster.nodes[..3] == before.nodes[..3]
+    and cluster.network.traffic == before.network.traffic
+  expect cluster.backups == backups
+}
+
+test "a restore brings back no image that the mirror knows to be withdrawn" {
+  var cluster = trio()
+  cluster.publish(0, harbor, "docks".bytes)
+  cluster.back_up(0)
+  cluster.withdraw(0, harbor)
+  cluster.split([1])
+  cluster.join("d")
+  cluster.run_for(each(10s, 1m))  // The marker is still there, or has been purged.
+
+  known = cluster.shows(3, harbor)
+  expect cluster.restore(3, 0) == 1 and cluster.shows(3, harbor) == known
+}
+
+test "a restored mirror doesn't serve an old copy from its backup" {
+  var cluster = trio(stormy, each(0..4))
+  cluster.publish(0, harbor, "docks".bytes)
+  _ = cluster.settle()
+  cluster.back_up(1)
+  cluster.split([0])
+  cluster.withdraw(0, harbor)
+  _ = cluster.wipe(1)
+  _ = cluster.restore(1, 1)
+  cluster.run_for(2m)
+  expect cluster.look_up(1, harbor) fails Refusal.filling
+
+  cluster.heal()
+  _ = cluster.settle()
+  expect cluster.look_up(1, harbor) is none
+}
+
+test "a restore keeps what was handed over to the mirror, and its progress in filling" {
+  var cluster = trio()
+  cluster.back_up(0)
+  cluster.join("d")
+  cluster.split([2, 3])
+  cluster.publish(2, harbor, "docks".bytes)
+  cluster.retire(2)
+  _ = cluster.settle()
+  cluster.split([0, 3])
+  _ = cluster.settle()
+  expect cluster.status(2) == :gone and cluster.restore(3, 0) == 0
+  expect cluster.shows(3, harbor) == image("docks")
+
+  cluster.split([1, 3])
+  _ = cluster.settle()
+  expect cluster.look_up(3, harbor) == image("docks")
+}
+
+test "a write in a backup only outlives its last disk if it has been restored by then" {
+  var cluster = trio()
+  cluster.split([0])
+  cluster.publish(0, harbor, "docks".bytes)
+  cluster.back_up(0)
+  cluster.join("d")
+  is_restored = each(true, false)
+  if is_restored { _ = cluster.restore(3, 0) }
+
+  expect cluster.wipe(0).is_empty() == is_restored
+  _ = cluster.finish()
+  expect cluster.look_up(each(0..4), harbor) == if is_restored { image("docks") } else { none }
+}
