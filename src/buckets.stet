@@ -165,6 +165,25 @@ pub fn Patch.has_retired(self, stamp: Stamp) -> Bool { @seen.has(stamp) and not 
 
 pub fn Patch.image_count(self) -> Int { @news.count((_, version) => version.content is :image(_)) }
 
+// The same patch, as if its sender had never heard of these writes.
+pub fn Patch.without(self, stamps: Set<Stamp>) -> Patch {
+  claim every stamp: Stamp {
+    if stamps.has(stamp) {
+      not result.seen.has(stamp)
+    } else {
+      result.seen.has(stamp) == @seen.has(stamp)
+        and result.kept.has(stamp) == @kept.has(stamp)
+        and result.news.get(stamp) == @news.get(stamp)
+    }
+  }
+
+  Patch {
+    seen: @seen.without(stamps),
+    kept: @kept.difference(stamps),
+    news: @news.filter((stamp, _) => not stamps.has(stamp)),
+  }
+}
+
 pub fn Bucket.patch_for(self, peer: Seen) -> Patch {
   claim identical(result.seen, @seen)
   claim every stamp: Stamp {

@@ -69,7 +69,7 @@ const blank: Fingerprint = [0; 32]  // Stands for a range that nobody is known t
 
 // The bytes that a bucket's fingerprint is a hash of.
 spec fn spelling(bucket: Bucket) -> [u8] {
-  spelled(latest_stamps(bucket)) + spelled(held_stamps(bucket))
+  spelled(latest_stamps(bucket)) + spelled(held_stamps(bucket)) + spelled(gap_stamps(bucket))
 }
 
 spec fn latest_stamps(bucket: Bucket) -> [Stamp] {
@@ -81,6 +81,8 @@ spec fn latest_stamps(bucket: Bucket) -> [Stamp] {
 spec fn held_stamps(bucket: Bucket) -> [Stamp] {
   bucket.versions.entry_list().map(entry => entry.key).sorted()
 }
+
+spec fn gap_stamps(bucket: Bucket) -> [Stamp] { bucket.seen.gaps.keys().sorted() }
 
 spec fn spelled(stamps: [Stamp]) -> [u8] {
   big_endian_bytes(stamps.size, 8) + stamps.flat_map(stamp => stamp_bytes(stamp))
@@ -99,6 +101,7 @@ fn fingerprint_of(bucket: Bucket) -> Fingerprint {
   var bytes = List<u8>()
   put_stamps(edit bytes, latest.sorted())
   put_stamps(edit bytes, bucket.versions.keys().sorted())
+  put_stamps(edit bytes, bucket.seen.gaps.keys().sorted())
   sha256.sha256(bytes)
 }
 

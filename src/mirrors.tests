@@ -170,3 +170,23 @@ test "a mirror meets each of its four peers in any four rounds running" (first_r
   partners = List.filled_by(4, round => partner(id, 5, Int(first_round) + round))
   expect (partners + [id]).sorted() == [0, 1, 2, 3, 4]
 }
+
+test "a repair finds a gap in what a mirror has seen, and sends just what's missing" {
+  var first = new_mirror(0, depth: 0), second = new_mirror(1, depth: 0)
+  skipped = first.publish(harbor, "docks".bytes, at(0))
+  is_replaced = each(false, true)  // If it is, the two hold the same and differ only by the gap.
+  _ = first.publish(if is_replaced { harbor } else { airport }, "roads".bytes, at(0))
+  patch = first.patch_for(digests.root, Seen.new()).without(Set.of([skipped]))
+  _ = second.receive(:finish(digests.root, patch))
+  expect first.digest(digests.root) != second.digest(digests.root)
+
+  messages = if each(true, false) {
+    repair(edit first, edit second)
+  } else {
+    repair(edit second, edit first)
+  }
+
+  expect versions_in(messages).map(sent => sent.content)
+    == if is_replaced { List<Content>() } else { [image("docks")] }
+  expect first.buckets == second.buckets
+}

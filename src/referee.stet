@@ -185,8 +185,8 @@ pub fn Referee.end_filling(edit self, mirror: Mirror) {
 // Checks a leaving mirror as it goes, against the disk of the member that it handed over to.
 pub fn inspect_handover(mirror: Mirror, heir: Saved) {
   for leaf, bucket in mirror.buckets {
-    for author, serial in bucket.seen.latest {
-      if not has_heard_of(heir, leaf, Stamp { author, serial }) {
+    for stamp in bucket.seen.beyond(Seen.new()) {
+      if not has_heard_of(heir, leaf, stamp) {
         fail Violation { mirror: mirror.id, place: :branch(leaf), offense: :left_early }
       }
     }

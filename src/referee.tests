@@ -214,3 +214,12 @@ test "a mirror may not go until its heir has heard of all its writes, even purge
   _ = mirror.purge(at(30))
   expect inspect_handover(mirror, earlier) fails Violation { offense: :left_early, .. }
 }
+
+test "a mirror may not go while its heir has a gap in what it has heard" {
+  var mirror = mirror_with_harbor(), heir = Mirror.start(1, 1, mirror.policy, Map())
+  _ = mirror.publish(harbor, "marina".bytes, at(0))
+  leaf = mirror.leaf_of(harbor)
+  patch = mirror.patch_for(leaf, Seen.new()).without(Set.of([Edit.first.stamp()]))
+  _ = heir.receive(:finish(leaf, patch))
+  expect inspect_handover(mirror, heir.buckets) fails Violation { offense: :left_early, .. }
+}

@@ -14,8 +14,15 @@ pub Stamp is Ordered
 
 // A version vector: a set of stamps that's stored as the latest serial of each author. Its size
 // depends on the number of disks, and not on how many tiles were ever written or withdrawn.
-pub type Seen { pub readonly latest: Map<DiskId, Int> = Map() }
+//
+// `gaps` are earlier stamps that it lacks after all. Only a restore that leaves out some writes
+// makes any, and repairs fill them.
+pub type Seen {
+  pub readonly latest: Map<DiskId, Int> = Map(),
+  pub readonly gaps: Set<Stamp> = Set(),
+}
   claim every _, serial in @latest { serial >= 1 }
+  claim every gap in @gaps { gap.serial < (@latest.get(gap.author) else 0) }
 
 pub fn Seen.new() -> Seen {
   claim every stamp: Stamp { not result.has(stamp) }
@@ -23,7 +30,9 @@ pub fn Seen.new() -> Seen {
   Seen {}
 }
 
-pub fn Seen.has(self, stamp: Stamp) -> Bool { stamp.serial <= @latest_of(stamp.author) }
+pub fn Seen.has(self, stamp: Stamp) -> Bool {
+  stamp.serial <= @latest_of(stamp.author) and not @gaps.has(stamp)
+}
 
 fn Seen.latest_of(self, author: DiskId) -> Int { @latest.get(author) else 0 }
 
@@ -40,6 +49,7 @@ pub fn Seen.issue(edit self, author: DiskId) -> Stamp {
 pub fn Seen.add_all(edit self, other: Seen) {
   claim every stamp: Stamp { @has(stamp) == ((old self).has(stamp) or other.has(stamp)) }
 
+  gaps = @gaps.union(other.gaps).filter(gap => not @has(gap) and not other.has(gap))
   for author, serial in other.latest {
     invariant every id: DiskId {
       @latest_of(id)
@@ -52,6 +62,22 @@ pub fn Seen.add_all(edit self, other: Seen) {
 
     if serial > @latest_of(author) { @latest[author] = serial }
   }
+
+  @gaps = gaps
+}
+
+pub fn Seen.without(self, stamps: Set<Stamp>) -> Seen {
+  claim every stamp: Stamp { result.has(stamp) == (@has(stamp) and not stamps.has(stamp)) }
+
+  missing = @gaps.union(stamps)
+  var latest = Map<DiskId, Int>()
+  for author, last in @latest {
+    var serial = last
+    while serial >= 1 and missing.has(Stamp { author, serial }) { serial -= 1 }
+    if serial >= 1 { latest[author] = serial }
+  }
+
+  Seen { latest, gaps: missing.filter(gap => gap.serial < (latest.get(gap.author) else 0)) }
 }
 
 pub fn Seen.has_all(self, other: Seen) -> Bool {
@@ -60,16 +86,17 @@ pub fn Seen.has_all(self, other: Seen) -> Bool {
   }
 
   other.latest.all((author, serial) => @has(Stamp { author, serial }))
+    and not @gaps.any(gap => other.has(gap))
 }
 
 // Lists the stamps that are here, and not in the other.
 pub fn Seen.beyond(self, other: Seen) -> List<Stamp> {
-  var stamps = List<Stamp>()
+  var stamps = other.gaps.keys()
   for author, last in @latest {
     for serial in other.latest_of(author) + 1..=last { stamps.push(Stamp { author, serial }) }
   }
 
-  stamps
+  stamps.filter(stamp => @has(stamp))
 }
 
 // There's only one way to store a given set of stamps.
@@ -80,6 +107,8 @@ pub proof fn Seen.is_set_by_its_stamps(self, other: Seen) {
     if @latest.get(id) is some(serial) { prove other.has(Stamp { author: id, serial }) }
     if other.latest.get(id) is some(serial) { prove @has(Stamp { author: id, serial }) }
   }
+
+  claim every stamp: Stamp { @gaps.has(stamp) == other.gaps.has(stamp) }
 }
 
 pub proof fn Seen.is_empty_without_stamps(self) {
