@@ -4,7 +4,7 @@
 import ./buckets { Patch }
 import ./digests { Branch }
 import ./mirrors { Saved }
-import ./stamps { Seen }
+import ./stamps { Seen, Stamp }
 import ./tiles { Tile }
 
 pub type Backup { pub readonly patches: Map<Branch, Patch> }
@@ -25,4 +25,28 @@ pub fn Backup.tile_count(self) -> Int {
   }
 
   found.size
+}
+
+// What a restore has to be told about a leaf, since a disk keeps no record of it: what each write
+// replaced or withdrew, and which writes have been listed as lost.
+pub data Lineage { overwrote: Map<Stamp, List<Stamp>>, lost: Set<Stamp> }
+
+// Returns the writes that a restore leaves out of a patch. Lost writes count as never made, so what
+// only they overwrote is live again. The patch says that it's gone, and has no copy of it, so the
+// mirror has to hear of it afresh.
+pub fn Lineage.left_out(self, seen: Seen) -> Set<Stamp> {
+  lost = @lost.filter(stamp => seen.has(stamp))
+  in_doubt = @with_ancestors(lost)
+  sound = @overwrote.keys().filter(stamp => seen.has(stamp) and not in_doubt.has(stamp))
+  in_doubt.difference(@with_ancestors(Set.of(sound)))
+}
+
+// Adds all that these writes overwrote, directly or not.
+fn Lineage.with_ancestors(self, stamps: Set<Stamp>) -> Set<Stamp> {
+  var found = Set<Stamp>(), pending = stamps.keys()
+  while pending.pop() is some(stamp) {
+    if found.add(stamp) { pending.extend(@overwrote[stamp]) }
+  }
+
+  found
 }

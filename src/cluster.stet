@@ -261,7 +261,8 @@ pub fn Cluster.restore(edit self, id: MirrorId, source: MirrorId) -> Int {
 
   :running(mirror) = edit @nodes[id].state else panic("it's filling")
   for leaf, patch in backup.patches {
-    _ = mirror.receive(:finish(leaf, patch)) catch _ { panic("a backup suits any mirror") }
+    sound = patch.without(@referee.lineage(leaf).left_out(patch.seen))
+    _ = mirror.receive(:finish(leaf, sound)) catch _ { panic("a backup suits any mirror") }
     @referee.inspect(id, leaf, mirror.buckets[leaf].versions)
   }
 

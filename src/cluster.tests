@@ -6,8 +6,8 @@ import ./tiles
 
 const stormy = Faults { loss: 20, repeat: 10, delay: 300ms, late: 2, late_by: 1m }
 
-fn trio(faults: Faults = Faults {}, seed: Int = 1) -> Cluster {
-  policy = Policy { depth: 2, marker_life: 30s }
+fn trio(faults: Faults = Faults {}, seed: Int = 1, depth: Depth = 2) -> Cluster {
+  policy = Policy { depth, marker_life: 30s }
   Cluster.new(["a", "b", "c"], Setup { seed, policy, faults, skew: 5s })
 }
 
@@ -553,4 +553,97 @@ test "a write in a backup only outlives its last disk if it has been restored by
   expect cluster.wipe(0).is_empty() == is_restored
   _ = cluster.finish()
   expect cluster.look_up(each(0..4), harbor) == if is_restored { image("docks") } else { none }
+}
+
+// The tiles that a peer would send a mirror, if it were asked about every leaf.
+fn Cluster.wanted(self, id: MirrorId, peer: MirrorId) -> List<Tile> {
+  asker = @mirror(id) else panic("it's running")
+  var found = List<Tile>()
+  for leaf, bucket in @nodes[peer].disk() {
+    :ask(_, seen) = asker.descend(leaf) else panic("it's a leaf")
+    for _, sent in bucket.patch_for(seen).news { found.push(sent.tile) }
+  }
+
+  found.sorted()
+}
+
+test "a restore brings back no lost write, and what that had overwritten is all that's fetched" {
+  var cluster = pair(Faults {}, depth: each(0, 3))
+  for number in 0..5 { cluster.publish(0, numbered(number), "roads".bytes) }
+  _ = cluster.settle()
+  cluster.split([0])
+  cluster.publish(0, numbered(1), "rails".bytes)
+  cluster.withdraw(0, numbered(2))
+  cluster.publish(0, harbor, "docks".bytes)
+  cluster.run_for(each(0s, 1m))  // The marker is still there, or has been purged.
+  cluster.back_up(0)
+  expect cluster.wipe(0).size == 3
+
+  backups = copy cluster.backups
+  expect cluster.restore(0, 0) == 5 and cluster.backups == backups
+  expect cluster.wanted(0, 1) == [numbered(1), numbered(2)]
+  _ = cluster.finish()
+  for id in 0..2 {
+    expect cluster.look_up(id, harbor) is none
+    for number in 0..5 {
+      expect cluster.look_up(id, numbered(number)) == image("roads")
+    }
+  }
+}
+
+test "what a restore left out is lost with the last other disk, and what it gave is not" {
+  var cluster = trio(depth: each(0, 2))
+  cluster.publish(0, harbor, "docks".bytes)
+  _ = cluster.settle()
+  cluster.split([2])
+  cluster.publish(0, harbor, "marina".bytes)
+  cluster.publish(0, airport, "runway".bytes)
+  _ = cluster.settle()
+  cluster.withdraw(0, harbor)
+  cluster.back_up(0)
+  expect cluster.wipe(0).map(write => write.content) == [Content.marker]
+
+  _ = cluster.restore(0, 0)
+  expect cluster.wipe(1).map(write => write.content) == [image("marina")]
+  _ = cluster.finish()
+  id = each(0..3)
+  expect cluster.look_up(id, harbor) == image("docks")
+  expect cluster.look_up(id, airport) == image("runway")
+}
+
+test "an image that a lost write replaced stays gone if the backup knew of its withdrawal too" {
+  var cluster = trio()
+  cluster.publish(0, harbor, "docks".bytes)
+  _ = cluster.settle()
+  cluster.withdraw(1, harbor)
+  cluster.publish(0, harbor, "marina".bytes)
+
+  // The new mirror gets both writes into its own backup, and is then the last to know of one.
+  cluster.join("d")
+  for source in 0..2 {
+    cluster.back_up(source)
+    _ = cluster.restore(3, source)
+  }
+
+  cluster.back_up(3)
+  expect cluster.wipe(0).is_empty()
+  expect cluster.wipe(3).map(write => write.content) == [image("marina")]
+
+  _ = cluster.restore(3, 3)
+  expect cluster.shows(3, harbor) == :marker and cluster.wipe(1).is_empty()
+  _ = cluster.finish()
+  expect cluster.look_up(each(0..4), harbor) is none
+}
+
+test "a marker that a lost write replaced lives out its time" {
+  var cluster = trio()
+  cluster.publish(0, harbor, "docks".bytes)
+  cluster.withdraw(0, harbor)
+  _ = cluster.settle()
+  cluster.publish(0, harbor, "marina".bytes)
+  cluster.back_up(0)
+  _ = cluster.wipe(0)
+  _ = cluster.restore(0, 0)
+  _ = cluster.settle()
+  expect cluster.look_up(each(0..3), harbor) == :marker
 }

@@ -3,6 +3,7 @@
 // fingerprints. It judges what they send by the message that they're replying to. Only when members
 // change does it ask their vectors what they've heard of, since a purged marker leaves no other
 // trace.
+import ./backups { Lineage }
 import ./buckets { Patch, Version }
 import ./digests { Branch }
 import ./mirrors { Digest, Message, Mirror, Saved }
@@ -53,7 +54,11 @@ fn Write.is_live_image(self) -> Bool {
 data View { held: Set<Stamp> = Set(), barred: Set<Stamp> = Set() }
 
 // The history of one leaf, with a view for each mirror.
-data Ledger { writes: Map<Stamp, Write> = Map(), views: List<View> }
+data Ledger {
+  writes: Map<Stamp, Write> = Map(),
+  lost: Map<Stamp, List<Stamp>> = Map(),  // What each lost write had overwritten.
+  views: List<View>,
+}
 
 pub type Referee {
   mirror_count: Size,
@@ -148,6 +153,13 @@ pub fn Referee.write_off(
   for leaf, stamps in lost { writes.append(@ledgers[leaf].erase(stamps)) }
   writes.sort_by(write => write.order)
   writes.map(write => write.version)
+}
+
+pub fn Referee.lineage(self, leaf: Branch) -> Lineage {
+  ledger = @ledgers[leaf]
+  var overwrote = copy ledger.lost
+  for stamp, write in ledger.writes { overwrote[stamp] = write.overwrote }
+  Lineage { overwrote, lost: Set.of(ledger.lost.keys()) }
 }
 
 // Call this when a mirror joins, or starts again after a wipe.
@@ -256,6 +268,8 @@ fn Ledger.erase(edit self, lost: Set<Stamp>) -> List<Write> {
     if @views.find_where(view => view.held.has(stamp) or view.barred.has(stamp)) is some(mirror) {
       fail Violation { mirror, place: :tile(@writes[stamp].version.tile), offense: :written_off }
     }
+
+    @lost[stamp] = @writes[stamp].overwrote
   }
 
   @writes.retain((stamp, _) => not lost.has(stamp))
