@@ -40,6 +40,8 @@ fn take_step(edit cluster: Cluster, step: Step, written: [Tile]) {
     :join(name) => cluster.join(name)
     :wipe(id) => for write in cluster.wipe(id) { print_row("lost: {describe_write(write)}") }
     :retire(id) => cluster.retire(id)
+    :back_up(id) => cluster.back_up(id)
+    :restore(id, source) => print_row("tiles in the backup: {cluster.restore(id, source)}")
     :split(ids) => cluster.split(ids)
     :heal => cluster.heal()
     :wait(span) => cluster.run_for(span)

@@ -15,6 +15,8 @@ pub type Step =
   | join(Text)
   | wipe(MirrorId)
   | retire(MirrorId)
+  | back_up(MirrorId)
+  | restore(MirrorId, source: MirrorId)
   | split(List<MirrorId>)
   | heal
   | wait(Span)
@@ -89,6 +91,8 @@ fn parse_step(words: [Str], names: [Text]) -> Step {
     ["join", name] => if names.has(name) { fail Problem.name_taken } else { :join(name) }
     ["wipe", name] => :wipe(id_of(name, names))
     ["retire", name] => :retire(id_of(name, names))
+    ["backup", name] => :back_up(id_of(name, names))
+    ["restore", name, "from", source] => :restore(id_of(name, names), id_of(source, names))
     ["split", _, ..] => :split(words[1..].map(name => id_of(name, names)))
     ["heal"] => :heal
     ["wait", span] => :wait(span_of(span))

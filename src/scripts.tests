@@ -9,6 +9,8 @@ expect step_in("restart a") == :restart(0)
 expect step_in("join d") == :join("d")
 expect step_in("wipe b") == :wipe(1)
 expect step_in("retire c") == :retire(2)
+expect step_in("backup b") == :back_up(1)
+expect step_in("restore c from a") == :restore(2, 0)
 expect step_in("expect b filling") == :check_status(1, :filling)
 expect step_in("split c a") == :split([2, 0])
 expect step_in("heal") == :heal
@@ -44,6 +46,8 @@ table Mistake   | line: Str              | problem: Problem {
   no_image      | "publish a 3/4/2"      | :unknown_step
   empty_split   | "split"                | :unknown_step
   no_outcome    | "expect a 3/4/2"       | :unknown_step
+  no_from       | "restore a to b"       | :unknown_step
+  no_source     | "restore a from z"     | :unknown_mirror
   stranger      | "split a z"            | :unknown_mirror
   namesake      | "join b"               | :name_taken
   off_the_map   | "withdraw a 1/2/0"     | :bad_tile
