@@ -647,3 +647,43 @@ test "a marker that a lost write replaced lives out its time" {
   _ = cluster.settle()
   expect cluster.look_up(each(0..3), harbor) == :marker
 }
+
+// Restores a mirror, and checks that it has heard of every version in the backup but the lost ones.
+fn Cluster.restore_and_check(edit self, id: MirrorId, source: MirrorId, lost: [Version]) {
+  _ = @restore(id, source)
+  for leaf, patch in @backups[source].patches {
+    seen = @nodes[id].disk()[leaf].seen
+    for stamp, held in patch.news {
+      if held.content is :image(_) { expect seen.has(stamp) != lost.has(held) }
+    }
+  }
+}
+
+test "all rules hold in any order of backups, restores, wipes and other steps" (seed: u32) {
+  set_time_limit(120s)
+  var rng = random.new(seed), lost = List<Version>()
+  var cluster = trio(stormy, Int(seed), depth: rng.below(2))
+  for step in 0..100 {
+    members = copy cluster.roster.members
+    id = members[rng.below(members.size)]
+    tile = numbered(rng.below(3))
+    {
+      match rng.below(11) {
+        0..=2 => cluster.publish(id, tile, "image {step}".bytes)
+        3 => cluster.withdraw(id, tile)
+        4 | 5 => cluster.back_up(id)
+        6 => lost.append(cluster.wipe(id))
+        7 => cluster.split(rng.sample(members, rng.below(members.size)))
+        8 => if members.size < 4 { cluster.join("m{step}") } else { cluster.retire(id) }
+        9 => _ = cluster.settle()
+        else => cluster.run_for(rng.below(10) * 1s)
+      }
+
+      if rng.chance(0.5) {
+        cluster.restore_and_check(id, rng.below(cluster.names.size), lost)
+      }
+    } catch Refusal(_) {}
+  }
+
+  _ = cluster.finish()
+}

@@ -1,5 +1,6 @@
 // Compares the mirrors with a model that has no version vectors and never forgets a write.
 import random
+import ./backups { Backup }
 import ./buckets { Content }
 import ./digests
 import ./helpers { at, image }
@@ -52,13 +53,14 @@ test "mirrors show what the model does, in any order of writes, purges, restarts
   var real = List.filled_by(mirror_count, id => Mirror.start(id, id, policy, Map()))
   var model = List.filled(mirror_count, Knowledge {})
   var history = List<Write>(), network = List<Letter>()
+  var backup = Backup.of(Map()), backed_up = Knowledge {}
 
-  for step in 0..150 {
+  for step in 0..170 {
     var id = rng.below(mirror_count)
     tile = pool[rng.below(pool.size)]
     now = step / 4 + rng.below(10)  // Clocks jump both ways, and often tie.
     overrides = model[id].heard.filter(earlier => history[earlier].tile == tile)
-    match rng.below(16) {
+    match rng.below(18) {
       0 | 1 => {
         _ = real[id].publish(tile, "image {step}".bytes, at(now))
         model[id].heard.add(history.size)
@@ -96,6 +98,16 @@ test "mirrors show what the model does, in any order of writes, purges, restarts
           message: real[id].begin_repair(),
           knowledge: model[id],
         })
+      }
+      7 => {
+        backup = Backup.of(real[id].buckets)
+        backed_up = model[id]
+      }
+      // A restore adds all that was known at the backup.
+      8 => {
+        for leaf, patch in backup.patches { _ = real[id].receive(:finish(leaf, patch)) }
+        model[id].heard.add_all(backed_up.heard)
+        model[id].purged.add_all(backed_up.purged)
       }
       else => {
         if network.is_empty() { continue }
