@@ -31,7 +31,8 @@ pub fn Seen.new() -> Seen {
 }
 
 pub fn Seen.has(self, stamp: Stamp) -> Bool {
-  stamp.serial <= @latest_of(stamp.author) and not @gaps.has(stamp)
+  // There's seldom a gap, and this saves hashing the stamp.
+  stamp.serial <= @latest_of(stamp.author) and (@gaps.is_empty() or not @gaps.has(stamp))
 }
 
 fn Seen.latest_of(self, author: DiskId) -> Int { @latest.get(author) else 0 }
