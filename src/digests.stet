@@ -101,7 +101,9 @@ fn fingerprint_of(bucket: Bucket) -> Fingerprint {
   var bytes = List<u8>()
   put_stamps(edit bytes, latest.sorted())
   put_stamps(edit bytes, bucket.versions.keys().sorted())
+  prove bytes == spelled(latest_stamps(bucket)) + spelled(held_stamps(bucket))
   put_stamps(edit bytes, bucket.seen.gaps.keys().sorted())
+  prove bytes == spelling(bucket)
   sha256.sha256(bytes)
 }
 

@@ -73,12 +73,38 @@ pub fn Seen.without(self, stamps: Set<Stamp>) -> Seen {
   missing = @gaps.union(stamps)
   var latest = Map<DiskId, Int>()
   for author, last in @latest {
+    invariant every id: DiskId {
+      serial = latest.get(id) else 0
+      if _rest.has(id) {
+        not latest.has(id)
+      } else {
+        is_last_left(id, serial, @latest_of(id), missing)
+      }
+    }
+
     var serial = last
-    while serial >= 1 and missing.has(Stamp { author, serial }) { serial -= 1 }
+    while serial >= 1 and missing.has(Stamp { author, serial }) {
+      invariant 0 <= serial <= last and every stamp: Stamp {
+        if stamp.author == author and serial < stamp.serial <= last { missing.has(stamp) }
+      }
+
+      serial -= 1
+    }
+
     if serial >= 1 { latest[author] = serial }
   }
 
   Seen { latest, gaps: missing.filter(gap => gap.serial < (latest.get(gap.author) else 0)) }
+}
+
+// Says whether this is the author's highest serial up to `last` that isn't missing, or 0 if all
+// are.
+spec fn is_last_left(author: DiskId, serial: Int, last: Int, missing: Set<Stamp>) -> Bool {
+  0 <= serial <= last and every stamp: Stamp {
+    if stamp.author == author and serial <= stamp.serial <= last {
+      missing.has(stamp) == (stamp.serial > serial)
+    }
+  }
 }
 
 pub fn Seen.has_all(self, other: Seen) -> Bool {

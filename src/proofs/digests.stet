@@ -154,16 +154,23 @@ proof fn spelling_is_faithful(first: Bucket, second: Bucket) {
     first.seen.is_set_by_its_stamps(second.seen)
     same_members_sorted(latest_stamps(first), latest_stamps(second), (a, b) => a < b)
     same_members_sorted(held_stamps(first), held_stamps(second), (a, b) => a < b)
+    same_members_sorted(gap_stamps(first), gap_stamps(second), (a, b) => a < b)
   }
 
   if spelling(first) == spelling(second) {
     reads_back(
       latest_stamps(first),
-      spelled(held_stamps(first)),
+      spelled(held_stamps(first)) + spelled(gap_stamps(first)),
       latest_stamps(second),
-      spelled(held_stamps(second)),
+      spelled(held_stamps(second)) + spelled(gap_stamps(second)),
     )
-    reads_back(held_stamps(first), [], held_stamps(second), [])
+    reads_back(
+      held_stamps(first),
+      spelled(gap_stamps(first)),
+      held_stamps(second),
+      spelled(gap_stamps(second)),
+    )
+    reads_back(gap_stamps(first), [], gap_stamps(second), [])
     prove every id: DiskId { first.seen.latest.get(id) == second.seen.latest.get(id) }
   }
 }
@@ -174,6 +181,9 @@ proof fn lists_the_stamps(bucket: Bucket) {
   claim latest_stamps(bucket).strictly_sorted((a, b) => a < b)
   claim held_stamps(bucket).strictly_sorted((a, b) => a < b)
   claim every stamp: Stamp { held_stamps(bucket).has(stamp) == bucket.versions.has(stamp) }
+  claim gap_stamps(bucket).size == bucket.seen.gaps.size
+  claim gap_stamps(bucket).strictly_sorted((a, b) => a < b)
+  claim every stamp: Stamp { gap_stamps(bucket).has(stamp) == bucket.seen.gaps.has(stamp) }
   claim every stamp in latest_stamps(bucket) {
     bucket.seen.latest.get(stamp.author) == stamp.serial
   }
