@@ -9,8 +9,12 @@
 // Mirrors are listed by their disks. To wipe one is to add it again with a new disk, after which
 // the old one takes no more steps, and nor does a mirror that's gone.
 //
+// A backup is a patch for a mirror that has seen nothing, which `hand_on` makes. To restore it is
+// to deliver it, after `leave_out`.
+//
 // The mirrors work on the whole map, and the claims follow one leaf of it, which may be any.
-import ./buckets { Version }
+import ./backups { Lineage }
+import ./buckets { Patch, Version }
 import ./digests { Branch }
 import ./mirrors { Message, Mirror, Policy }
 import ./stamps { DiskId, MirrorId, Seen, Stamp }
@@ -128,6 +132,20 @@ pub proof fn nothing_comes_back(world: World, overwrite: Overwrite, id: DiskId) 
   require id < world.mirrors.size, world.mirrors[id].has_seen(leaf, overwrite.later)
 
   claim world.mirrors[id].held(leaf, overwrite.earlier) is none
+}
+
+// A mirror doesn't ask for what it has heard of, as from a backup: the answer carries none of it.
+pub proof fn nothing_is_fetched_again(
+  mirror: Mirror,
+  peer: Mirror,
+  leaf: Branch,
+  seen: Seen,
+  answer: Patch,
+) {
+  require leaf.level == mirror.policy.depth, mirror.is_descent(:ask(leaf, seen), leaf)
+  require peer.are_replies([:offer(leaf, answer)], :ask(leaf, seen))
+
+  claim every stamp, _ in answer.news { not mirror.has_seen(leaf, stamp) }
 }
 
 pub fn World.new(size: Size, policy: Policy, leaf: Branch) -> World {
@@ -253,6 +271,18 @@ pub fn World.hand_on(edit self, id: DiskId, leaf: Branch, peer: Seen) {
   require id < @mirrors.size
 
   @network.push(:finish(leaf, @mirrors[id].patch_for(leaf, peer)))
+}
+
+// A restore leaves some writes out of a patch. It's told all that was overwritten, and any writes
+// at all may be listed as lost.
+pub fn World.leave_out(edit self, position: Size, lineage: Lineage) {
+  require position < @network.size
+  proved require every overwrite in @history.overwrites {
+    lineage.has_overwrite(overwrite.earlier, overwrite.later)
+  }
+
+  :finish(leaf, patch) = @network[position] else return
+  @network.push(:finish(leaf, patch.without(lineage.left_out(patch.seen))))
 }
 
 pub fn World.deliver(edit self, position: Size, to: DiskId) {
