@@ -5,6 +5,7 @@ const long_absence: [u8] = embed "../examples/long-absence.txt"
 const long_absence_output: [u8] = embed "../test/long-absence.out"
 const rivals: [u8] = embed "../examples/rivals.txt"
 const new_for_old: [u8] = embed "../examples/new-for-old.txt"
+const last_night: [u8] = embed "../examples/last-night.txt"
 
 fn with_tool(scene: fn()) { scenarios.run(main, autostart: false, scene) }
 
@@ -17,7 +18,7 @@ test "a script prints its steps and tables" with scenarios {
 
 test "the examples' expectations hold whatever the seed" (seed: u32) with scenarios {
   with_tool(() => {
-    for example in [long_absence, rivals, new_for_old] {
+    for example in [long_absence, rivals, new_for_old, last_night] {
       outcome = run_command("play - --seed {seed}", input: example.utf8_lossy())
       expect outcome.exit_code == 0 and outcome.stdout.ends_with("All rules held.\n")
     }

@@ -16,7 +16,7 @@ pub Stamp is Ordered
 // depends on the number of disks, and not on how many tiles were ever written or withdrawn.
 //
 // `gaps` are earlier stamps that it lacks after all. Only a restore that leaves out some writes
-// makes any, and repairs fill them.
+// makes any. Repairs fill them, unless that write is lost too.
 pub type Seen {
   pub readonly latest: Map<DiskId, Int> = Map(),
   pub readonly gaps: Set<Stamp> = Set(),
