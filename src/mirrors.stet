@@ -48,9 +48,20 @@ fn Index.update(edit self, leaf: Branch, bucket: Bucket) {
     _ = @purge_order.remove((written_at, leaf))
   }
 
+  // The leaf is now in neither, and they still agree about the rest.
+  prove every entry in @purge_order.entries() {
+    entry.key.1 != leaf and @oldest_markers.get(entry.key.1) == entry.key.0
+  }
+
   if bucket.oldest_marker() is some(written_at) {
+    spec others = @purge_order.entries()
     @oldest_markers[leaf] = written_at
     _ = @purge_order.put((written_at, leaf), ())
+
+    // That's the only new entry.
+    prove every entry in @purge_order.entries() {
+      entry.key == (written_at, leaf) or others.has(entry)
+    }
   }
 }
 
