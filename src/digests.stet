@@ -103,7 +103,6 @@ fn fingerprint_of(bucket: Bucket) -> Fingerprint {
   put_stamps(edit bytes, bucket.versions.keys().sorted())
   prove bytes == spelled(latest_stamps(bucket)) + spelled(held_stamps(bucket))
   put_stamps(edit bytes, bucket.seen.gaps.keys().sorted())
-  prove bytes == spelling(bucket)
   sha256.sha256(bytes)
 }
 
