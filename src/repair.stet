@@ -304,7 +304,15 @@ fn Mirror.apply(edit self, leaf: Branch, patch: Patch) {
 
   if leaf.level != @policy.depth { fail NotALeaf {} }
   edit bucket = @buckets.get_or_insert(leaf, Bucket.new())
+  spec before = bucket.seen
   bucket.apply(patch)
+
+  // It forgets nothing, so if it's empty now, it was empty before.
+  prove if bucket.seen.latest.is_empty() { before.latest.is_empty() } by {
+    before.is_empty_without_stamps()
+    bucket.seen.is_empty_without_stamps()
+  }
+
   @index.update(leaf, bucket)
 }
 
