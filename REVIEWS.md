@@ -68,3 +68,71 @@ README.md or NOTES.md allows each of these, but they could hurt a user.
   it before the restore. Should a filling mirror pass on what it only has from a backup?
 - **A withdrawal misses an earlier copy that its mirror hadn't heard of.**
   `mirrors a b; publish a 1/0/0 x; publish b 1/0/0 x; withdraw a 1/0/0` ends with `x` on both.
+
+## 2027-01-07, at 689c1c1 (a second look, at the same code)
+
+**Tried.** What the review above left out. None of it lost a write unlisted, gave a wrong tile or
+panicked.
+- About 93,000 random scripts against a separate model, since the referee reads the mirrors' own
+  vectors. Every `show`, list of lost writes and count of a backup's tiles matched. These scripts
+  used `settle` and no `wait`, at depths 0 to 15, with `--skew 0s`.
+- About 35,000 short storms with up to 101 mirrors at the start, and little or no slack in the time
+  allowed to settle.
+- 358 scripts in which three mirrors leave and two fill under steady writes (rule 7), and 300 traces
+  with every message repeated, counting the steps sent in each round (rule 5).
+- The ends of the options' ranges, such as all messages lost, repeated or late, a year of skew, 500
+  mirrors and 1,000 wipes. Bad options, a full or closed output, and a folder as the script.
+- Scripts with 1,000 or more settles, wipes or retirements, and with 365 restarts or backups.
+
+The code hasn't changed, so the three bugs above are still open. `;` and MAP(N) are as above, and
+these runs use the default options.
+
+### Bugs
+All three end with the right answer, but take minutes where seconds would do.
+
+1. **Each `settle` on a large map is slow, however little has changed.** This settles after each of
+   10,000 updates:
+
+       MAP(100000); seq 0 9999 | sed 's|.*|publish a 20/&/0 s\nsettle|'
+
+   It took 307 s. With `wait 1s` in place of each of those settles, it moves the same tiles in 2 s,
+   so it should take seconds. Building a map that way is slow too: with `mirrors a b c`, 40,000 new
+   tiles with a `settle` after each were stopped after 120 s, against 3 s with `wait 1s`.
+
+2. **Quiet time is over 25 times slower if a leaving mirror is cut off partway.** This is like bug 3
+   above, but no mirror is filling, so try both after a fix.
+
+       echo 'mirrors a b c'; seq 0 9999 | sed 's|.*|publish a 20/&/0 r|'
+       retire a; wait 3s; split a; wait 90d
+
+   It took 108 s. Nothing changes in those 90 days, so it should take about 4 s, as it does with
+   `wait 0s` in place of `wait 3s`.
+
+3. **Mirrors that are gone still slow down quiet time.** Begin with `mirrors m0 m1`, and replace a
+   mirror 300 times, as in `join m2; retire m0; settle; join m3; retire m1; settle`. That takes 0.1 s,
+   and leaves two members and an empty map. A `wait 365d` then took 129 s. It should take about 8 s,
+   as it does for two mirrors that never had others.
+
+### For the owner to decide
+The first three are allowed by README.md or NOTES.md, but could hurt a user.
+
+- **A withdrawn image can reach a mirror that never had it, with no restore.**
+
+      mirrors a b c; crash b; publish a 1/0/0 secret; settle; crash c; withdraw a 1/0/0; wait 1h
+      crash a; restart b; restart c; settle; show
+
+  Both b and c serve `secret` until a returns. SPEC.md says that it "must never reappear, even when a
+  mirror comes back with an old copy". Should a mirror that returns catch up before it serves?
+- **A correction can lose to the image that it corrects.** With `--seed 2`,
+  `mirrors a b; split a; publish b 1/0/0 typo; wait 2s; publish a 1/0/0 fixed` ends with `typo` on
+  both, since their clocks differ. Nothing says that `fixed` is hidden. Should `show` mark rivals?
+- **A withdrawal can end by showing an older image.** This is a sharper case of the last point in the
+  review above. Every mirror ends with `old`, though the tile was later published and withdrawn:
+
+      mirrors a b c; split a; publish a 1/0/0 old; wait 1h; publish b 1/0/0 new; wait 1h
+      withdraw b 1/0/0
+
+- **A storm's report gives the wrong reasons for some refusals.**
+  `storm --crashes 0 --splits 0 --withdrawals 0 --joins 3 --wipes 3` counts 57 "writes refused
+  (mirror down, or nothing to withdraw)", though neither can happen there. Those mirrors were
+  filling. Should the label say so?
