@@ -648,6 +648,24 @@ test "a marker that a lost write replaced lives out its time" {
   expect cluster.look_up(each(0..3), harbor) == :marker
 }
 
+test "a restored mirror can be the last to know of a withdrawal, whatever its marker's age" {
+  var cluster = trio(stormy, depth: each(0, 3))
+  cluster.publish(0, harbor, "docks".bytes)
+  _ = cluster.settle()
+  cluster.crash(2)
+  cluster.withdraw(0, harbor)
+  _ = cluster.settle()
+  cluster.run_for(each(0s, 1m))  // The marker is still there, or has been purged.
+  cluster.publish(0, harbor, "marina".bytes)
+  cluster.back_up(0)
+  expect cluster.wipe(0).map(write => write.content) == [image("marina")]
+
+  _ = cluster.restore(0, 0)
+  expect cluster.wipe(1).is_empty()
+  _ = cluster.finish()
+  expect cluster.look_up(each(0..3), harbor) is none
+}
+
 // Restores a mirror, and checks that it has heard of every version in the backup but the lost ones.
 fn Cluster.restore_and_check(edit self, id: MirrorId, source: MirrorId, lost: [Version]) {
   _ = @restore(id, source)
