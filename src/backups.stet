@@ -46,8 +46,9 @@ pub fn Backup.tile_count(self) -> Int {
 }
 
 // What a restore has to be told about a leaf, since a disk keeps no record of it: what each write
-// replaced or withdrew, and which writes have been listed as lost.
-pub data Lineage { overwrote: Map<Stamp, List<Stamp>>, lost: Set<Stamp> }
+// replaced or withdrew, which writes have been listed as lost, and which of the rest are
+// withdrawals.
+pub data Lineage { overwrote: Map<Stamp, List<Stamp>>, lost: Set<Stamp>, withdrawals: Set<Stamp> }
 
 pub spec fn Lineage.has_overwrite(self, earlier: Stamp, later: Stamp) -> Bool {
   @overwrote.get(later) is some(overwritten) and overwritten.has(earlier)
@@ -69,6 +70,11 @@ pub fn Lineage.left_out(self, seen: Seen) -> Set<Stamp> {
     every stamp in @lost {
       if seen.has(stamp) { result.has(stamp) }
     }
+  }
+
+  // No withdrawal is forgotten, unless it was lost.
+  claim every stamp in @withdrawals {
+    if seen.has(stamp) and not @lost.has(stamp) { not result.has(stamp) }
   }
 
   // Any other write is only left out along with one that overwrote it.

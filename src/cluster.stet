@@ -264,6 +264,7 @@ pub fn Cluster.restore(edit self, id: MirrorId, source: MirrorId) -> Int {
     sound = patch.without(@referee.lineage(leaf).left_out(patch.seen))
     _ = mirror.receive(:finish(leaf, sound)) catch _ { panic("a backup suits any mirror") }
     @referee.inspect(id, leaf, mirror.buckets[leaf].versions)
+    @referee.inspect_restore(mirror, leaf, patch.seen)
   }
 
   backup.tile_count()

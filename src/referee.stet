@@ -21,6 +21,7 @@ pub table Offense  | description: Str {
   needless_version | "sent a version that its peer had said it knew of"
   served_early     | "began to serve before it had heard of an earlier write"
   left_early       | "left before a staying member had heard all that it had"
+  forgot           | "hasn't heard of a withdrawal that its backup had"
   written_off      | "knows of a write that was listed as lost"
   uncalled_for     | "sent a reply that the message didn't call for"
 }
@@ -157,9 +158,25 @@ pub fn Referee.write_off(
 
 pub fn Referee.lineage(self, leaf: Branch) -> Lineage {
   ledger = @ledgers[leaf]
-  var overwrote = copy ledger.lost
-  for stamp, write in ledger.writes { overwrote[stamp] = write.overwrote }
-  Lineage { overwrote, lost: Set.of(ledger.lost.keys()) }
+  var overwrote = copy ledger.lost, withdrawals = Set<Stamp>()
+  for stamp, write in ledger.writes {
+    overwrote[stamp] = write.overwrote
+    if write.version.content is :marker { withdrawals.add(stamp) }
+  }
+
+  Lineage { overwrote, lost: Set.of(ledger.lost.keys()), withdrawals }
+}
+
+// Checks that a restored mirror has heard of every withdrawal in a leaf that its backup had, apart
+// from the lost ones.
+pub fn Referee.inspect_restore(self, mirror: Mirror, leaf: Branch, backed_up: Seen) {
+  for stamp, write in @ledgers[leaf].writes {
+    if write.version.content is :marker
+        and backed_up.has(stamp)
+        and not has_heard_of(mirror.buckets, leaf, stamp) {
+      fail Violation { mirror: mirror.id, place: :tile(write.version.tile), offense: :forgot }
+    }
+  }
 }
 
 // Call this when a mirror joins, or starts again after a wipe.

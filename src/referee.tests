@@ -223,3 +223,16 @@ test "a mirror may not go while its heir has a gap in what it has heard" {
   _ = heir.receive(:finish(leaf, patch))
   expect inspect_handover(mirror, heir.buckets) fails Violation { offense: :left_early, .. }
 }
+
+test "a restored mirror has to know of its backup's withdrawals, unless they were lost" {
+  var mirror = Mirror.start(1, 1, Policy { depth: 0, marker_life: 30s }, Map()), seen = Seen.new()
+  var referee = referee_after(Edit.all)
+  for _ in Edit.all {
+    referee.inspect_restore(mirror, root, seen)
+    _ = seen.issue(0)
+  }
+
+  expect referee.inspect_restore(mirror, root, seen) fails Violation { offense: :forgot, .. }
+  _ = referee.write_off(0, lost([:withdrawal]))
+  referee.inspect_restore(mirror, root, seen)
+}
