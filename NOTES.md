@@ -1,13 +1,7 @@
 # Notes
 
 ## Open questions about the spec
-- **Does a restore bring back writes that a wipe listed as lost?** We say no. They count as never
-  made, and publishers may have redone them. A lost withdrawal would also take away a live image,
-  against rules 2 and 6. So a restore leaves them out, and the mirror gets whatever they had replaced
-  from its peers. "Tiles in the backup" still counts their images, since it describes the backup.
-- **Does a restore replace what the mirror has already heard?** We say no, it adds to it. A filling
-  mirror may have heard of a withdrawal since the backup, or be the last to hold a write, so to
-  replace its disk would break rules 1 and 2.
+None.
 
 ## Rules that must always hold
 1. **A withdrawn tile never comes back.** Once a mirror has heard that an image was withdrawn or
@@ -30,6 +24,8 @@
 8. **A restored mirror doesn't ask its peers for an image that the backup gave it.**
 9. **A restore changes no other mirror's disk,** and leaves the backup as it was. Taking a backup has
    no effect on anything but a later restore.
+10. **A restored mirror has heard of every withdrawal that its backup had heard of,** except those
+    listed as lost.
 
 ## Other rules that a user would notice
 - A withdrawal covers only the images that its mirror had heard of. Any other is kept, even if it's
@@ -38,6 +34,10 @@
   hears of the withdrawal. A restored mirror may pass one on too, but doesn't serve it.
 - A write that's only in a backup is still lost in a wipe. Once it has been restored, that mirror has
   heard of it, and passes it on like any other.
+- A restore adds to what the mirror has heard, and leaves out writes that were listed as lost. "Tiles
+  in the backup" still counts their images, since it describes the backup.
+- If a lost write had replaced a marker, a restore keeps the withdrawal without it. The tile then
+  reads as absent, not withdrawn, on each mirror that the restored one repairs.
 - A restored mirror keeps its progress in filling. What it asked for before the restore may still
   arrive.
 - A withdrawn address can be published again, before or after its marker is purged.

@@ -63,7 +63,7 @@ spec fn Lineage.is_consistent(self) -> Bool {
 
 // Returns the writes that a restore leaves out of a patch. Lost writes count as never made, so what
 // only they overwrote is live again. The patch says that it's gone, and has no copy of it, so the
-// mirror has to hear of it afresh.
+// mirror has to hear of it afresh. A withdrawal needs no copy, since it holds without its marker.
 pub fn Lineage.left_out(self, seen: Seen) -> Set<Stamp> {
   // No lost write comes back.
   claim if @is_consistent() {
@@ -92,7 +92,8 @@ pub fn Lineage.left_out(self, seen: Seen) -> Set<Stamp> {
   lost = @lost.filter(stamp => seen.has(stamp))
   in_doubt = @with_ancestors(lost)
   sound = @overwrote.keys().filter(stamp => seen.has(stamp) and not in_doubt.has(stamp))
-  in_doubt.difference(@with_ancestors(Set.of(sound)))
+  withdrawals = @withdrawals.filter(stamp => seen.has(stamp) and not @lost.has(stamp))
+  in_doubt.difference(@with_ancestors(Set.of(sound).union(withdrawals)))
 }
 
 // Adds all that these writes overwrote, directly or not.

@@ -635,7 +635,7 @@ test "an image that a lost write replaced stays gone if the backup knew of its w
   expect cluster.look_up(each(0..4), harbor) is none
 }
 
-test "a marker that a lost write replaced lives out its time" {
+test "a marker that a lost write replaced goes early, as if it had been purged" {
   var cluster = trio()
   cluster.publish(0, harbor, "docks".bytes)
   cluster.withdraw(0, harbor)
@@ -645,7 +645,7 @@ test "a marker that a lost write replaced lives out its time" {
   _ = cluster.wipe(0)
   _ = cluster.restore(0, 0)
   _ = cluster.settle()
-  expect cluster.look_up(each(0..3), harbor) == :marker
+  expect cluster.look_up(each(0..3), harbor) is none
 }
 
 test "a restored mirror can be the last to know of a withdrawal, whatever its marker's age" {
