@@ -267,6 +267,7 @@ pub fn Cluster.restore(edit self, id: MirrorId, source: MirrorId) -> Int {
     @referee.inspect_restore(mirror, leaf, patch.seen)
   }
 
+  @referee.begin_filling(id)
   backup.tile_count()
 }
 

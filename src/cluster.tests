@@ -666,6 +666,33 @@ test "a restored mirror can be the last to know of a withdrawal, whatever its ma
   expect cluster.look_up(each(0..3), harbor) is none
 }
 
+test "whenever a restore comes, and however late answers are, nothing stale is served" (seed: u32) {
+  set_time_limit(120s)
+  var rng = random.new(seed)
+  var cluster = trio(Faults { loss: 20, delay: rng.below(8) * 1s }, Int(seed), depth: rng.below(2))
+  cluster.publish(0, airport, "runway".bytes)
+  cluster.join("d")
+  cluster.run_for(network.random_span(edit rng, 15s))
+  if cluster.status(3) is :serving { return }
+
+  cluster.publish(0, harbor, "docks".bytes)
+  cluster.back_up(0)
+  if rng.chance(0.5) {
+    cluster.withdraw(0, harbor)
+  } else {
+    cluster.publish(0, harbor, "marina".bytes)
+  }
+
+  if rng.chance(0.5) { cluster.split([0]) }
+  _ = cluster.restore(3, 0)
+  while cluster.status(3) is :filling {
+    cluster.run_for(10ms)
+    if rng.chance(0.001) { cluster.heal() }
+  }
+
+  expect cluster.look_up(3, harbor) != image("docks")
+}
+
 // Restores a mirror, and checks that it has heard of every version in the backup but the lost ones.
 fn Cluster.restore_and_check(edit self, id: MirrorId, source: MirrorId, lost: [Version]) {
   _ = @restore(id, source)

@@ -65,7 +65,7 @@ pub type Referee {
   mirror_count: Size,
   ledgers: Map<Branch, Ledger> = Map(),
   write_count: Size = 0,
-  earlier_writes: Map<MirrorId, Size> = Map(),  // How many there were when each began filling.
+  earlier_writes: Map<MirrorId, Size> = Map(),  // How many there were when each last began filling.
   // How often the hard case came up: a mirror dropped a withdrawn image when no marker was left,
   // and no newer image that had taken the marker's place.
   pub readonly dropped_without_marker: Int = 0,
@@ -179,7 +179,7 @@ pub fn Referee.inspect_restore(self, mirror: Mirror, leaf: Branch, backed_up: Se
   }
 }
 
-// Call this when a mirror joins, or starts again after a wipe.
+// Call this when a mirror joins, starts again after a wipe, or is restored.
 pub fn Referee.begin_filling(edit self, mirror: MirrorId) {
   @earlier_writes[mirror] = @write_count
   @mirror_count = max(@mirror_count, mirror + 1)
