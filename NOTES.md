@@ -16,9 +16,9 @@ None.
 5. **Only differences travel.** Mirrors descend only where fingerprints disagree, and never reply
    with an image that the message said its sender knew of. However often a message is repeated, a
    mirror sends a peer each step of a repair at most once in a round.
-6. **A joined or wiped mirror serves nothing stale.** It never serves an image that was withdrawn or
-   replaced, anywhere, before it began filling, unless that write was listed as lost. Nor does it
-   start serving with an earlier live tile missing.
+6. **A joined, wiped or restored mirror serves nothing stale.** It never serves an image that was withdrawn or
+   replaced, anywhere, before it began filling or before its latest restore, unless that write was
+   listed as lost. Nor does it start serving with an earlier live tile missing.
 7. **Filling and leaving end,** however steadily others write, if the mirror can reach those that it
    needs. A restart ends neither. At least two mirrors always stay.
 8. **A restored mirror doesn't ask its peers for an image that the backup gave it.**
@@ -31,15 +31,15 @@ None.
 - A withdrawal covers only the images that its mirror had heard of. Any other is kept, even if it's
   older or has the same bytes. A withdrawal at a mirror with no image of the tile is refused.
 - A mirror that returns with its disk, or is cut off, may serve and pass on an old copy until it
-  hears of the withdrawal. A restored mirror may pass one on too, but doesn't serve it.
+  hears of the withdrawal. A restored mirror may pass one on too, while it's filling.
 - A write that's only in a backup is still lost in a wipe. Once it has been restored, that mirror has
   heard of it, and passes it on like any other.
 - A restore adds to what the mirror has heard, and leaves out writes that were listed as lost. "Tiles
   in the backup" still counts their images, since it describes the backup.
 - If a lost write had replaced a marker, a restore keeps the withdrawal without it. The tile then
   reads as absent, not withdrawn, on each mirror that the restored one repairs.
-- A restored mirror keeps its progress in filling. What it asked for before the restore may still
-  arrive.
+- After every restore, a mirror has to catch up with each other member afresh. What it asked for
+  before the restore may still arrive, but doesn't count toward that.
 - A withdrawn address can be published again, before or after its marker is purged.
 - If rival images have the same time by their authors' clocks, the one from the mirror named last is
   shown. Clocks differ by up to `--skew`, so of two written that close together, either may be.
@@ -57,8 +57,8 @@ None.
   can still arrive, and those that reach a crashed mirror or a split are dropped.
 - A gone mirror's messages are ignored, like those that a wiped one sent before. Both count as lost.
 - A leaving mirror gives to everyone, but only takes new writes from other leaving mirrors.
-- Catching up with a member counts for good, even if it then crashes or is wiped. But if a member is
-  wiped or goes before a filling mirror has caught up with it, that mirror checks them all again.
+- Catching up with a member still counts if it then crashes or is wiped. But if a member is wiped or
+  goes before a filling mirror has caught up with it, that mirror checks them all again.
 - A filling or crashed mirror counts toward the two that must stay, and a leaving mirror can hand
   over to a filling one. So for a time nobody may be serving.
 - A filling mirror also waits for members that join after it. A leaving one needs an answer from a

@@ -252,8 +252,8 @@ pub fn Cluster.back_up(edit self, id: MirrorId) {
   @backups[id] = Backup.of(@nodes[id].disk())
 }
 
-// Adds the source's latest backup to a filling mirror's disk. Returns how many tiles the backup
-// has.
+// Adds the source's latest backup to a filling mirror's disk, and begins its survey again. Returns
+// how many tiles the backup has.
 pub fn Cluster.restore(edit self, id: MirrorId, source: MirrorId) -> Int {
   status = @status(id)
   if status is not :filling { fail (status.refusal else Refusal.serving) }
@@ -267,6 +267,9 @@ pub fn Cluster.restore(edit self, id: MirrorId, source: MirrorId) -> Int {
     @referee.inspect_restore(mirror, leaf, patch.seen)
   }
 
+  // The backup may have images that a peer has withdrawn since this mirror caught up with it.
+  @roster.note_restore()
+  @nodes[id].survey = Survey.to_fill(@roster.edition)
   @referee.begin_filling(id)
   backup.tile_count()
 }

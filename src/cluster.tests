@@ -523,7 +523,7 @@ test "a restored mirror doesn't serve an old copy from its backup" {
   expect cluster.look_up(1, harbor) is none
 }
 
-test "a restore keeps what was handed over to the mirror, and its progress in filling" {
+test "a restore keeps what was handed over to the mirror, but not its progress in filling" {
   var cluster = trio()
   cluster.back_up(0)
   cluster.join("d")
@@ -537,6 +537,10 @@ test "a restore keeps what was handed over to the mirror, and its progress in fi
   expect cluster.shows(3, harbor) == image("docks")
 
   cluster.split([1, 3])
+  _ = cluster.settle()
+  expect cluster.status(3) == :filling
+
+  cluster.split([0, 3])
   _ = cluster.settle()
   expect cluster.look_up(3, harbor) == image("docks")
 }

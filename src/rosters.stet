@@ -3,8 +3,8 @@
 import ./mirrors
 import ./stamps { DiskId, MirrorId }
 
-// Counts the disks that have come and gone. Each message says which edition it was sent under, and
-// a new disk is numbered by the edition that brings it in.
+// Counts the disks that have come, gone or been restored. Each message says which edition it was
+// sent under, and a new disk is numbered by the edition that brings it in.
 pub type Edition = Size
 
 pub type Membership = staying | leaving | gone
@@ -55,6 +55,9 @@ pub fn Roster.replace_disk(edit self, id: MirrorId) {
   @edition += 1
   @seats[id].disk = @edition
 }
+
+// Lets a restored mirror tell which messages were sent before its restore.
+pub fn Roster.note_restore(edit self) { @edition += 1 }
 
 // Returns false, and changes nothing, if fewer than two mirrors would stay.
 pub fn Roster.retire(edit self, id: MirrorId) -> Bool {
