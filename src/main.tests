@@ -152,6 +152,15 @@ test "a storm reports on mirrors that come and go just if it's asked for any" wi
   })
 }
 
+const refused = "writes refused (not serving, or nothing to withdraw)"
+
+test "a storm gives a true reason for the writes that filling mirrors refused" with scenarios {
+  with_tool(() => {
+    output = run_command("storm --crashes 0 --splits 0 --withdrawals 0 --joins 3 --wipes 3").stdout
+    expect reported(output, refused) is some(1..=3000)
+  })
+}
+
 test "a storm reports as lost just what its trace shows not arriving" (
   seed: u32,
   loss: Percent,
