@@ -161,6 +161,26 @@ test "a storm gives a true reason for the writes that filling mirrors refused" w
   })
 }
 
+type Cause = crashes | joins | wipes | retires | withdrawals
+
+test "any storm counts each write once, and only refuses one for a reason that it gives" (
+  seed: u32,
+  causes: Set<Cause>,
+) with scenarios {
+  set_time_limit(120s)
+  with_tool(() => {
+    plan = "--mirrors 3 --tiles 5 --writes 30 --splits 1 --outage 5s --length 10s --depth 1"
+    options = Cause.all.map(cause => "--{cause.name} {if causes.has(cause) { 3 } else { 0 }}")
+    output = run_command("storm --late 0 --seed {seed} {plan} {options.join(" ")}").stdout
+    counts =
+      ["images published", "tiles withdrawn", refused].filter_map(row => reported(output, row))
+    expect counts.size == 3 and counts.sum() == 30
+
+    // With none of these, every mirror is always serving, and nothing is withdrawn.
+    if causes.is_empty() { expect counts == [30, 0, 0] }
+  })
+}
+
 test "a storm reports as lost just what its trace shows not arriving" (
   seed: u32,
   loss: Percent,
