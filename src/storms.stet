@@ -155,7 +155,7 @@ fn Storm.report(self, cluster: Cluster, tally: Tally, time_to_agree: Duration) -
   var counts: List<(Str, Int)> = [
     ("images published", tally.published),
     ("tiles withdrawn", tally.withdrawn),
-    ("writes refused (mirror down, or nothing to withdraw)", tally.refused_writes),
+    ("writes refused (not serving, or nothing to withdraw)", tally.refused_writes),
     ("crashes", tally.crashes),
   ]
 
