@@ -736,3 +736,24 @@ test "all rules hold in any order of backups, restores, wipes and other steps" (
 
   _ = cluster.finish()
 }
+
+// To search a message once for each reply would take minutes.
+test "a message takes time in step with its length, whatever its kind and whoever gets it" {
+  var cluster = trio(Faults { loss: 100 }, depth: each(5, 6))
+  if each(true, false) { _ = cluster.wipe(0) } else { cluster.retire(0) }
+  cluster.run_for(2s)
+
+  // A peer disputes more branches at each level, and 131,072 at the last.
+  var branches: List<Branch> = [digests.root]
+  for _ in 0..=5 {
+    theirs = branches.map(branch => mirrors.Digest { branch, fingerprint: [7; 32] })
+    for message in [Message.poll(branches), :tell(theirs), :compare(theirs)] {
+      sent = cluster.network.traffic.sent
+      cluster.nodes[0].outbox = Outbox.new()
+      cluster.deliver(Packet { from: 1, to: 0, sent_under: cluster.roster.edition, message })
+      expect cluster.network.traffic.sent > sent
+    }
+
+    branches = branches.first_items(8192).flat_map(branch => branch.children())
+  }
+}
