@@ -228,15 +228,18 @@ fn has_heard_of(disk: Saved, leaf: Branch, stamp: Stamp) -> Bool {
 
 // Checks that only differences travel. Call this with a mirror's replies to each message.
 pub fn inspect_replies(mirror: Mirror, heard: Message, replies: [Message]) {
+  if replies.is_empty() { return }  // That's all that a quiet round has.
+
+  disputed = disputed_in(heard, mirror)
   for reply in replies {
     branch = subject_of(reply)
     match (heard, reply) {
-      (:compare(theirs), :compare(ours)) if are_children(ours, branch) =>
-        inspect_descent(mirror, theirs, branch)
-      (:compare(theirs) | :tell(theirs), :ask(_, _)) => inspect_descent(mirror, theirs, branch)
-      (:tell(theirs), :poll(deeper)) => {
+      (:compare(_), :compare(ours)) if are_children(ours, branch) =>
+        inspect_descent(mirror.id, disputed, branch)
+      (:compare(_) | :tell(_), :ask(_, _)) => inspect_descent(mirror.id, disputed, branch)
+      (:tell(_), :poll(deeper)) => {
         for parent in Set.of(deeper.map(child => child.parent() else digests.root)) {
-          inspect_descent(mirror, theirs, parent)
+          inspect_descent(mirror.id, disputed, parent)
         }
       }
       (:poll(asked), :tell(ours)) if ours.map(digest => digest.branch) == asked => {}
@@ -262,10 +265,21 @@ fn are_children(sent: [Digest], branch: Branch) -> Bool {
   sent.all(digest => digest.branch.parent() == branch)
 }
 
-fn inspect_descent(mirror: Mirror, theirs: [Digest], branch: Branch) {
-  ours = mirror.digest(branch).fingerprint
-  if not theirs.any(digest => digest.branch == branch and digest.fingerprint != ours) {
-    fail Violation { mirror: mirror.id, place: :branch(branch), offense: :needless_descent }
+// The branches for which a message has a fingerprint that isn't the mirror's own.
+fn disputed_in(heard: Message, mirror: Mirror) -> Set<Branch> {
+  var disputed = Set<Branch>()
+  if heard is :compare(theirs) | :tell(theirs) {
+    for digest in theirs {
+      if digest != mirror.digest(digest.branch) { disputed.add(digest.branch) }
+    }
+  }
+
+  disputed
+}
+
+fn inspect_descent(mirror: MirrorId, disputed: Set<Branch>, branch: Branch) {
+  if not disputed.has(branch) {
+    fail Violation { mirror, place: :branch(branch), offense: :needless_descent }
   }
 }
 
