@@ -1,6 +1,8 @@
+import random
 import ./digests { Depth }
 import ./helpers { airport, at, harbor, image }
 import ./mirrors { Policy }
+import ./tiles
 
 const trio = Roster.new(3)
 
@@ -139,4 +141,37 @@ test "a handover is undone if the peer is wiped or retires, or a leaving one bri
   }
 
   expect not survey.is_over(0, roster)
+}
+
+test "wherever a survey is cut off, waiting is as cheap as at its start, and it ends afterward" (
+  seed: u32,
+  is_filling: Bool,
+) {
+  set_time_limit(120s)
+  var rng = random.new(seed)
+  depth = rng.below(5)
+  var survey = if is_filling { Survey.to_fill(0) } else { Survey.to_hand_over(0) }
+  var mirror = new_mirror(0, depth), peer = new_mirror(1, depth)
+  for number in 0..rng.below(100) {
+    edit writer = if rng.chance(0.5) { mirror } else { peer }
+    _ = writer.publish(tiles.numbered(number) else panic("it's on the map"), "roads".bytes, at(0))
+  }
+
+  // It gets some way down the tree, and then the peer falls silent.
+  var outgoing = survey.polls(1, trio).map(((_, poll)) => poll)
+  for _ in 0..rng.below(depth + 2) {
+    outgoing = outgoing
+      .flat_map(message => peer.receive(message))
+      .flat_map(answer => survey.receive(edit mirror, trio, 1, 0, answer))
+  }
+
+  for _ in 0..60 { _ = survey.polls(1, trio) }
+  for _ in 0..60 { expect survey.polls(1, trio) is [] | [(1, :poll([_]))] }
+
+  // A round shows that the peer is back, one repairs, and one shows that a handover arrived.
+  for _ in 0..3 {
+    _ = survey.talk(edit mirror, edit peer, _ => {})
+  }
+
+  expect survey.is_done_with(1)
 }
