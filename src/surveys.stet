@@ -15,12 +15,17 @@ import ./mirrors { Digest, Message, Mirror }
 import ./rosters { Edition, Roster }
 import ./stamps { MirrorId, Stamp }
 
+// After this many rounds with no answer, a peer is only polled about one branch until it answers.
+// Otherwise each round of a long absence would cost as much as all that's open.
+const patience = 10
+
 type Goal = fill | hand_over
 
 pub type Survey {
   goal: Goal,
   since: Edition,                            // Messages that were sent before it close nothing.
   open: Map<MirrorId, Set<Branch>> = Map(),  // It has no entry for a peer until it begins with it.
+  unanswered: Map<MirrorId, Int> = Map(),    // Rounds since each peer last answered a poll.
 }
 
 pub fn Survey.to_fill(edition: Edition) -> Survey { Survey { goal: :fill, since: edition } }
@@ -98,9 +103,16 @@ pub fn Survey.polls(edit self, partner: MirrorId, roster: Roster) -> List<(Mirro
   }
 
   _ = @open.get_or_insert(partner, Set.of([digests.root]))
-  @open.filter_map((peer, branches) => {
-    if @needs(peer, roster) { (peer, Message.poll(branches.keys())) } else { none }
-  })
+  var polls = List<(MirrorId, Message)>()
+  for peer, open in @open {
+    if not @needs(peer, roster) { continue }
+
+    edit unanswered = @unanswered.get_or_insert(peer, 0)
+    polls.push((peer, :poll(if unanswered < patience { open.keys() } else { [open.key_at(0)] })))
+    unanswered += 1
+  }
+
+  polls
 }
 
 // Takes the place of Mirror.receive while the survey lasts.
@@ -134,6 +146,7 @@ pub fn Survey.receive(
 
   match message {
     :tell(theirs) if sent_under >= @since => {
+      @unanswered[sender] = 0
       edit open = @open.get(sender) else return []
       narrow(edit open, mirror, theirs)
     }
