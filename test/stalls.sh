@@ -17,3 +17,9 @@ compare 'join c; wait 3s; crash a; crash b; wait 90d'
 map 'a b c' 10000 > start
 measure 'retire a; wait 0s; split a; wait 90d'
 compare 'retire a; wait 3s; split a; wait 90d'
+
+# Tiles are updated one by one, with a settle after each.
+{ map 'a b' 100000; echo settle; } > start
+updates=$(seq 0 9999 | sed 's|.*|publish a 20/&/0 s; settle|')
+measure "$(echo "$updates" | sed 's/settle/wait 1s/')"
+compare "$updates"

@@ -14,12 +14,17 @@ play() {
   "$PROGRAM" play script "$@" > out && grep -qx 'All rules held.' out
 }
 
-# Times a run for others to be compared with. They may take three times as long, and two seconds more.
+give_up() {
+  echo "$*" | head -n 1
+  exit 1
+}
+
+# Times a run for others to be compared with. They may take three times as long, plus two seconds.
 measure() {
-  (play "$@" && times > times) || { echo "failed: $*"; exit 1; }
+  (play "$@" && times > times) || give_up "failed: $*"
   limit=$(awk -F '[ms ]+' 'NR == 2 { print int(3 * (60 * ($1 + $3) + $2 + $4) + 2.5) }' times)
 }
 
 compare() {
-  (ulimit -t "$limit" && play "$@") || { echo "failed, or took over $limit s: $*"; exit 1; }
+  (ulimit -t "$limit" && play "$@") || give_up "failed, or took over $limit s: $*"
 }
