@@ -757,3 +757,74 @@ test "a message takes time in step with its length, whatever its kind and whoeve
     branches = branches.first_items(8192).flat_map(branch => branch.children())
   }
 }
+
+type Situation = whole | one_down | one_cut_off | one_filling | splits_come_and_go
+
+// To read the whole map each time would take minutes.
+test "a settle takes time in step with what has changed, whoever is there to agree" {
+  var cluster = trio(depth: 4)
+  for number in 0..10_000 { cluster.publish(0, numbered(number), "roads".bytes) }
+  situation = each(Situation.all)
+  match situation {
+    :whole | :splits_come_and_go => {}
+    :one_down => cluster.crash(2)
+    :one_cut_off => cluster.split([2])
+    :one_filling => {
+      cluster.crash(2)
+      cluster.join("d")
+    }
+  }
+
+  for number in 0..100_000 {
+    if number % 100 == 0 { cluster.publish(0, numbered(number / 100), "rails".bytes) }
+    if situation is :splits_come_and_go {
+      if number % 2 == 0 { cluster.split([number % 3]) } else { cluster.heal() }
+    }
+
+    _ = cluster.settle()
+  }
+
+  expect cluster.look_up(1, numbered(999)) == image("rails")
+}
+
+// A model of `agrees`, which reads all that every two mirrors have.
+fn Cluster.has_no_difference(self) -> Bool {
+  running = @roster.members.filter(id => @mirror(id) is not none)
+  disks = running.map(id => (id, @nodes[id].disk().filter((_, bucket) => bucket != Bucket.new())))
+  disks.all(
+    ((id, ours)) => disks.all(((peer, theirs)) => ours == theirs or not @network.connects(id, peer))
+  )
+}
+
+test "mirrors count as agreeing just when their disks are the same, after any steps" (seed: u32) {
+  set_time_limit(120s)
+  var rng = random.new(seed)
+  var cluster = trio(Faults { ..stormy, late_by: 5s }, Int(seed), depth: rng.below(2))
+  for step in 0..100 {
+    members = copy cluster.roster.members
+    id = members[rng.below(members.size)]
+    tile = numbered(rng.below(3))
+    {
+      match rng.below(16) {
+        0 | 1 => cluster.publish(id, tile, "image {step}".bytes)
+        2 | 3 => cluster.withdraw(id, tile)
+        4 => if cluster.status(id) is :down { cluster.restart(id) } else { cluster.crash(id) }
+        5 => cluster.back_up(id)
+        6 => _ = cluster.restore(id, rng.below(cluster.names.size))
+        7 => _ = cluster.wipe(id)
+        8 => cluster.split(rng.sample(members, rng.below(members.size)))
+        9 => if members.size < 4 { cluster.join("m{step}") } else { cluster.retire(id) }
+        10..=12 => {
+          _ = cluster.settle()
+          expect cluster.has_no_difference()
+        }
+        else => for _ in 0..rng.below(20) {
+          cluster.run_for(700ms)
+          expect cluster.agrees() == cluster.has_no_difference()
+        }
+      }
+    } catch Refusal(_) {}
+
+    if rng.chance(0.5) { expect cluster.agrees() == cluster.has_no_difference() }
+  }
+}
