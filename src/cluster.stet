@@ -1,6 +1,7 @@
 // Runs mirrors on the simulated network, in simulated time, while the referee watches. Any method
 // that changes a mirror fails with a Violation if that breaks a rule.
 import random
+import ./agreements { Agreements }
 import ./backups { Backup }
 import ./buckets { Content, Image, Version }
 import ./digests { Branch }
@@ -69,6 +70,7 @@ pub type Cluster {
   pub readonly longest_filling: Duration = 0s,
   setup: Setup,
   nodes: List<Node>,
+  agreements: Agreements = Agreements.new(),
   backups: Map<MirrorId, Backup> = Map(),  // Each mirror's latest, which outlasts its disk.
   clock_rng: random.Rng,                   // Sets the clocks of mirrors that join.
   round: Size = 0,
@@ -147,7 +149,9 @@ fn Cluster.record(edit self, id: MirrorId, stamp: Stamp, version: Version) {
   @inspect(id, leaf)
 }
 
+// Call this whenever a bucket may have changed.
 fn Cluster.inspect(edit self, id: MirrorId, leaf: Branch) {
+  @agreements.note_change(id, leaf)
   :running(mirror) = @nodes[id].state else panic("only a running mirror changes")
   bucket = mirror.buckets.get(leaf) else return  // A leaving mirror may have declined the patch.
   @referee.inspect(id, leaf, bucket.versions)
@@ -164,6 +168,7 @@ pub fn Cluster.restart(edit self, id: MirrorId) {
   @refuse_if_gone(id)
   :crashed(saved) = @nodes[id].state else fail Refusal.already_running
   @nodes[id].state = :running(Mirror.start(id, @roster.disk_of(id), @setup.policy, saved))
+  @agreements.forget(id)
 }
 
 pub fn Cluster.join(edit self, name: Text) {
@@ -242,6 +247,7 @@ fn Cluster.known_only_to(self, id: MirrorId) -> Map<Branch, Set<Stamp>> {
 
 // The list of members is known at once, so this reaches the mirrors that are down too.
 fn Cluster.note_loss(edit self, id: MirrorId) {
+  @agreements.forget(id)
   for edit node in @nodes {
     if edit node.survey is some(survey) { survey.note_loss(id, @roster.edition) }
   }
@@ -263,6 +269,7 @@ pub fn Cluster.restore(edit self, id: MirrorId, source: MirrorId) -> Int {
   for leaf, patch in backup.patches {
     sound = patch.without(@referee.lineage(leaf).left_out(patch.seen))
     _ = mirror.receive(:finish(leaf, sound)) catch _ { panic("a backup suits any mirror") }
+    @agreements.note_change(id, leaf)
     @referee.inspect(id, leaf, mirror.buckets[leaf].versions)
     @referee.inspect_restore(mirror, leaf, patch.seen)
   }
@@ -395,7 +402,7 @@ pub type NeverSettled {}
 // surveys have gone as far as they can. Messages that were delayed earlier may still be on their
 // way. Returns how long it took.
 pub fn Cluster.settle(edit self) -> Duration {
-  @run_calmly_until(cluster => not cluster.can_survey_further() and cluster.agrees())
+  @run_calmly_until((edit cluster) => not cluster.can_survey_further() and cluster.agrees())
 }
 
 // Ends a run. Brings every mirror back, lets the network settle and all markers expire, and has the
@@ -409,7 +416,7 @@ pub fn Cluster.finish(edit self) -> Duration {
   }
 
   time_to_agree = @settle()
-  _ = @run_calmly_until(cluster => cluster.is_at_rest())
+  _ = @run_calmly_until((edit cluster) => cluster.is_at_rest())
 
   nothing = Map<Stamp, Version>()
   for leaf in @referee.leaves() {
@@ -422,7 +429,7 @@ pub fn Cluster.finish(edit self) -> Duration {
   time_to_agree
 }
 
-fn Cluster.run_calmly_until(edit self, is_done: fn(Cluster) -> Bool) -> Duration {
+fn Cluster.run_calmly_until(edit self, is_done: fn(edit Cluster) -> Bool) -> Duration {
   // Once the last delayed message has landed and the last marker has expired, it takes a round to
   // purge and to empty the outboxes. Then each mirror meets all of the others in fewer rounds than
   // there are mirrors. A survey may need to meet them all a few times more.
@@ -432,7 +439,7 @@ fn Cluster.run_calmly_until(edit self, is_done: fn(Cluster) -> Bool) -> Duration
   deadline = quiet_from + round_length * (@nodes.size + 2) * meetings
 
   @network.is_calm = true
-  while not is_done(self) {
+  while not is_done(edit self) {
     if @now > deadline { fail NeverSettled {} }
     @run_for(round_length)
   }
@@ -451,13 +458,13 @@ fn Cluster.can_survey_further(self) -> Bool {
   )
 }
 
-// This compares the buckets themselves, since the fingerprints are among the things on trial.
-fn Cluster.agrees(self) -> Bool {
+fn Cluster.agrees(edit self) -> Bool {
   var firsts = Map<Bool, MirrorId>()  // The first running mirror on each side of the split.
   for id in 0..@nodes.size {
-    mirror = @mirror(id) else continue
-    first = @mirror(firsts.get_or_insert(@network.cut_off.has(id), id)) else panic("it's running")
-    if first.id != id and not (is_matched_in(mirror, first) and is_matched_in(first, mirror)) {
+    if @mirror(id) is none { continue }
+
+    first = firsts.get_or_insert(@network.cut_off.has(id), id)
+    if first != id and not @agreements.check((first, id), @nodes[first].disk(), @nodes[id].disk()) {
       return false
     }
   }
@@ -465,17 +472,10 @@ fn Cluster.agrees(self) -> Bool {
   true
 }
 
-// A bucket that has heard of no writes is as good as none.
-fn is_matched_in(mirror: Mirror, other: Mirror) -> Bool {
-  mirror.buckets.all(
-    (leaf, bucket) => bucket.seen.latest.is_empty() or other.buckets.get(leaf) == bucket
-  )
-}
-
-fn Cluster.is_at_rest(self) -> Bool {
+fn Cluster.is_at_rest(edit self) -> Bool {
   @now >= @network.last_delayed_arrival
     and not @nodes.any(node => node.state is :running(mirror) and mirror.has_markers())
-    and @agrees()  // This comes last because it reads every version.
+    and @agrees()  // This comes last because it reads the disks.
 }
 
 // Prints a line that begins with the simulated time.
