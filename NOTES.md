@@ -16,9 +16,9 @@ None.
 5. **Only differences travel.** Mirrors descend only where fingerprints disagree, and never reply
    with an image that the message said its sender knew of. However often a message is repeated, a
    mirror sends a peer each step of a repair at most once in a round.
-6. **A joined, wiped or restored mirror serves nothing stale.** It never serves an image that was withdrawn or
-   replaced, anywhere, before it began filling or before its latest restore, unless that write was
-   listed as lost. Nor does it start serving with an earlier live tile missing.
+6. **A joined, wiped or restored mirror serves nothing stale.** It never serves an image that was
+   withdrawn or replaced, anywhere, before it began filling or before its latest restore, unless that
+   write was listed as lost. Nor does it start serving with an earlier live tile missing.
 7. **Filling and leaving end,** however steadily others write, if the mirror can reach those that it
    needs. A restart ends neither. At least two mirrors always stay.
 8. **A restored mirror doesn't ask its peers for an image that the backup gave it.**

@@ -1,8 +1,8 @@
 // Watches a simulation and stops it when a rule is broken. It remembers every write for good, and
 // judges what mirrors hold by their versions alone, without looking at their vectors or
 // fingerprints. It judges what they send by the message that they're replying to. Only when members
-// change does it ask their vectors what they've heard of, since a purged marker leaves no other
-// trace.
+// change or are restored does it ask their vectors what they've heard of, since a purged marker
+// leaves no other trace.
 import ./backups { Lineage }
 import ./buckets { Patch, Version }
 import ./digests { Branch }

@@ -1,5 +1,5 @@
 #!/bin/sh
-# Runs on large maps, each of which has to take about as long as a simpler one that does the same work.
+# Runs on large maps, each of which has to take about as long as a simpler one with the same work.
 set -eu
 . "$(dirname "$0")/timing.sh"
 
