@@ -196,9 +196,9 @@ test "a storm reports as lost just what its trace shows not arriving" (
 }
 
 // Plays a script on a network that loses nothing. With an error, it has to stop with 1.
-fn expect_play(script: Str, output: Str, error: Str? = none) {
+fn expect_play(script: Str, output: Str, error: Str? = none, options: Str = "") {
   with_tool(() => {
-    outcome = run_command("play - --loss 0 --late 0 --skew 0s", input: script)
+    outcome = run_command("play - --loss 0 --late 0 --skew 0s {options}", input: script)
     expect outcome.stdout == "{output}\n"
     expect outcome.exit_code == if error is none { 0 } else { 1 }
     expect outcome.stderr == if error is some(message) { "mirrors: {message}\n" } else { "" }
@@ -1106,4 +1106,263 @@ test "a restored mirror catches up afresh with a member that it had caught up wi
     """
 
   expect_play(script, output)
+}
+
+test "a mirror that returns after a marker is purged drops its old copy, and keeps its new tile"
+    with scenarios {
+  script = """
+    mirrors a b c
+    publish a 3/4/2 harbor
+    wait 1m
+    publish c 3/5/2 airport
+    crash c
+    withdraw b 3/4/2
+    wait 9m
+    show
+    wait 2m
+    restart c
+    show
+    wait 1m
+    expect c 3/4/2 absent
+    """
+
+  output = """
+        0.000s  publish a 3/4/2 harbor
+        0.000s  wait 1m
+       60.000s  publish c 3/5/2 airport
+       60.000s  crash c
+       60.000s  withdraw b 3/4/2
+       60.000s  wait 9m
+      600.000s  show
+                | tile   a            b            c
+                | 3/4/2  (withdrawn)  (withdrawn)  (down)
+                | 3/5/2  (absent)     (absent)     (down)
+      600.000s  wait 2m
+      720.000s  restart c
+      720.000s  show
+                | tile   a         b         c
+                | 3/4/2  (absent)  (absent)  harbor
+                | 3/5/2  (absent)  (absent)  airport
+      720.000s  wait 1m
+      780.000s  expect c 3/4/2 absent
+      780.000s  the end: every mirror returns, the network settles and all markers expire
+                | tile   a         b         c
+                | 3/4/2  (absent)  (absent)  (absent)
+                | 3/5/2  airport   airport   airport
+    All rules held.
+    """
+
+  expect_play(script, output, options: "--marker-life 10m")
+}
+
+test "a withdrawal doesn't cover an older image that its mirror hadn't heard of" with scenarios {
+  script = """
+    mirrors a b c
+    split a
+    publish a 1/0/0 old
+    wait 1m
+    publish b 1/0/0 new
+    wait 1m
+    withdraw b 1/0/0
+    wait 10s
+    show
+    heal
+    wait 10s
+    show
+    """
+
+  output = """
+        0.000s  split a
+        0.000s  publish a 1/0/0 old
+        0.000s  wait 1m
+       60.000s  publish b 1/0/0 new
+       60.000s  wait 1m
+      120.000s  withdraw b 1/0/0
+      120.000s  wait 10s
+      130.000s  show
+                | tile   a    b            c
+                | 1/0/0  old  (withdrawn)  (withdrawn)
+      130.000s  heal
+      130.000s  wait 10s
+      140.000s  show
+                | tile   a    b    c
+                | 1/0/0  old  old  old
+      140.000s  the end: every mirror returns, the network settles and all markers expire
+                | tile   a    b    c
+                | 1/0/0  old  old  old
+    All rules held.
+    """
+
+  expect_play(script, output)
+}
+
+test "a new split replaces the last, and a mirror can't withdraw a tile that it hasn't heard of"
+    with scenarios {
+  script = """
+    mirrors a b c
+    split a
+    publish a 1/0/0 x
+    publish c 1/1/0 y
+    split c
+    wait 1m
+    show
+    withdraw c 1/0/0
+    """
+
+  output = """
+        0.000s  split a
+        0.000s  publish a 1/0/0 x
+        0.000s  publish c 1/1/0 y
+        0.000s  split c
+        0.000s  wait 1m
+       60.000s  show
+                | tile   a         b         c
+                | 1/0/0  x         x         (absent)
+                | 1/1/0  (absent)  (absent)  y
+       60.000s  withdraw c 1/0/0
+    """
+
+  expect_play(script, output, "line 8: the mirror has no image of that tile")
+}
+
+test "a backup can't bring back a write once it's listed as lost" with scenarios {
+  script = """
+    mirrors a b
+    publish a 1/0/0 x
+    wait 1m
+    backup a
+    wipe a
+    wipe b
+    restore a from a
+    wait 1m
+    expect a serving
+    """
+
+  output = """
+        0.000s  publish a 1/0/0 x
+        0.000s  wait 1m
+       60.000s  backup a
+       60.000s  wipe a
+       60.000s  wipe b
+                | lost: publish 1/0/0 x
+       60.000s  restore a from a
+                | tiles in the backup: 1
+       60.000s  wait 1m
+      120.000s  expect a serving
+      120.000s  the end: every mirror returns, the network settles and all markers expire
+                | tile   a         b
+                | 1/0/0  (absent)  (absent)
+    All rules held.
+    """
+
+  expect_play(script, output)
+}
+
+test "a script with comments and blank lines can write the far corner of the deepest level"
+    with scenarios {
+  script = """
+    mirrors a b  # two of them
+    # The far corner of the deepest level.
+    publish a 30/1073741823/1073741823 rock#1   # a comment
+
+    withdraw a 30/1073741823/1073741823
+    wait 1m
+    expect b 30/1073741823/1073741823 absent
+    publish b 30/1073741823/1073741823 rock#2
+    publish b 0/0/0 world
+    """
+
+  output = """
+        0.000s  publish a 30/1073741823/1073741823 rock#1
+        0.000s  withdraw a 30/1073741823/1073741823
+        0.000s  wait 1m
+       60.000s  expect b 30/1073741823/1073741823 absent
+       60.000s  publish b 30/1073741823/1073741823 rock#2
+       60.000s  publish b 0/0/0 world
+       60.000s  the end: every mirror returns, the network settles and all markers expire
+                | tile                      a       b
+                | 0/0/0                     world   world
+                | 30/1073741823/1073741823  rock#2  rock#2
+    All rules held.
+    """
+
+  expect_play(script, output, options: "--depth 15")
+}
+
+test "a leaving mirror is still leaving after a restart, and a wipe lists what it hadn't handed over"
+    with scenarios {
+  script = """
+    mirrors a b c
+    publish a 1/0/0 x
+    wait 1m
+    split c
+    publish c 1/1/0 y
+    retire c
+    crash c
+    restart c
+    wait 1m
+    expect c leaving
+    wipe c
+    expect c gone
+    """
+
+  output = """
+        0.000s  publish a 1/0/0 x
+        0.000s  wait 1m
+       60.000s  split c
+       60.000s  publish c 1/1/0 y
+       60.000s  retire c
+       60.000s  crash c
+       60.000s  restart c
+       60.000s  wait 1m
+      120.000s  expect c leaving
+      120.000s  wipe c
+                | lost: publish 1/1/0 y
+      120.000s  expect c gone
+      120.000s  the end: every mirror returns, the network settles and all markers expire
+                | tile   a         b         c
+                | 1/0/0  x         x         (gone)
+                | 1/1/0  (absent)  (absent)  (gone)
+    All rules held.
+    """
+
+  expect_play(script, output)
+}
+
+test "a script with a tile that's off the map is refused before any step is taken" with scenarios {
+  with_tool(() => {
+    script = "mirrors a b\npublish a 1/1/1 x\npublish a 1/2/0 y\n"
+    problem = "a tile is ZOOM/X/Y, with ZOOM from 0 to 30, and X and Y below 2^ZOOM"
+    expect run_command("play - --loss 0 --late 0 --skew 0s", input: script)
+      == CommandResult { exit_code: 2, stderr: "mirrors: line 3: {problem}\n" }
+  })
+}
+
+test "a seed's storm has just these counts" with scenarios {
+  report = """
+    images published                                        1,563
+    tiles withdrawn                                           348
+    writes refused (not serving, or nothing to withdraw)    1,089
+    crashes                                                     8
+    mirrors joined                                              3
+    disks wiped                                                 5
+    mirrors retired                                             3
+    writes lost with a disk                                     9
+    longest filling, in seconds                                99
+    messages sent                                          64,253
+      lost, or stopped by a split or a crash               10,859
+      repeated                                              5,095
+      very late                                             1,184
+    fingerprints sent                                     473,577
+    images sent                                             9,864
+    old copies dropped after their marker was gone            139
+    seconds to agree once the storm was over                    3
+    tiles on every mirror at the end                          346
+    All rules held.
+    """
+
+  with_tool(() => {
+    expect run_command("storm --seed 3 --joins 3 --wipes 5 --retires 3")
+      == CommandResult { stdout: "{report}\n" }
+  })
 }
