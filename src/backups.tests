@@ -1,9 +1,8 @@
-import ./helpers { airport, at, harbor }
-import ./mirrors { Mirror, Policy }
+import ./helpers { airport, at, harbor, new_mirror }
 
 test "a tile counts once however many images it has, and a marker doesn't count" {
-  policy = Policy { depth: each(0, 2), marker_life: 30s }
-  var mirror = Mirror.start(0, 0, policy, Map()), rival = Mirror.start(1, 1, policy, Map())
+  depth = each(0, 2)
+  var mirror = new_mirror(0, depth), rival = new_mirror(1, depth)
   expect Backup.of(mirror.buckets).tile_count() == 0
 
   _ = mirror.publish(harbor, "docks".bytes, at(0))

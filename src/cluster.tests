@@ -1,19 +1,19 @@
 import ./buckets { Bucket }
 import ./digests { Depth }
-import ./helpers { airport, harbor, image, version }
+import ./helpers { airport, harbor, image, numbered, version }
 import ./network { Percent }
-import ./tiles
 
 const stormy = Faults { loss: 20, repeat: 10, delay: 300ms, late: 2, late_by: 1m }
 
-fn trio(faults: Faults = Faults {}, seed: Int = 1, depth: Depth = 2) -> Cluster {
+fn new_cluster(
+  size: Size,
+  faults: Faults = Faults {},
+  seed: Int = 1,
+  depth: Depth = 2,
+  skew: Span = 5s,
+) -> Cluster {
   policy = Policy { depth, marker_life: 30s }
-  Cluster.new(["a", "b", "c"], Setup { seed, policy, faults, skew: 5s })
-}
-
-fn pair(faults: Faults, depth: Depth) -> Cluster {
-  policy = Policy { depth, marker_life: 30s }
-  Cluster.new(["a", "b"], Setup { seed: 1, policy, faults, skew: 5s })
+  Cluster.new(["a", "b", "c"][..size].map(name => copy name), Setup { seed, policy, faults, skew })
 }
 
 fn Cluster.shows(self, id: MirrorId, tile: Tile) -> Content? {
@@ -21,7 +21,7 @@ fn Cluster.shows(self, id: MirrorId, tile: Tile) -> Content? {
 }
 
 test "a tile reaches every mirror through a faulty network" {
-  var cluster = trio(stormy)
+  var cluster = new_cluster(3, stormy)
   cluster.publish(0, harbor, "docks".bytes)
   cluster.run_for(1m)
   expect cluster.now == 1m
@@ -29,7 +29,7 @@ test "a tile reaches every mirror through a faulty network" {
 }
 
 test "a marker is purged while a mirror is down, and that mirror's old copy still goes" {
-  var cluster = trio()
+  var cluster = new_cluster(3)
   cluster.publish(0, harbor, "docks".bytes)
   cluster.run_for(5s)
   cluster.publish(2, airport, "runway".bytes)
@@ -51,7 +51,7 @@ test "a marker is purged while a mirror is down, and that mirror's old copy stil
 }
 
 test "a mirror that's alone purges its marker within a round of when it's due" {
-  var cluster = trio(seed: each(0..4))
+  var cluster = new_cluster(3, seed: each(0..4))
   id = each(0..3)
   cluster.split([id])
   cluster.run_for(each(0s, 1s, 1500ms))
@@ -70,9 +70,7 @@ test "a mirror that's alone purges its marker within a round of when it's due" {
 }
 
 test "an image is sent once, even if every message on the way to it arrives twice" {
-  policy = Policy { depth: 9, marker_life: 30s }
-  var cluster =
-    Cluster.new(["a", "b"], Setup { seed: 1, policy, faults: Faults { repeat: 100 }, skew: 0s })
+  var cluster = new_cluster(2, Faults { repeat: 100 }, depth: 9, skew: 0s)
   cluster.publish(0, harbor, "docks".bytes)
   cluster.run_for(5s)
   expect cluster.shows(1, harbor) == image("docks")
@@ -87,8 +85,7 @@ test "however messages are repeated and delayed, one tile's traffic is in step w
 ) {
   set_time_limit(120s)
   faults = Faults { repeat, delay: Int(delay) * 10ms }
-  policy = Policy { depth, marker_life: 30s }
-  var cluster = Cluster.new(["a", "b"], Setup { seed: Int(seed), policy, faults, skew: 0s })
+  var cluster = new_cluster(2, faults, Int(seed), depth, skew: 0s)
 
   // A repair takes a compare for each level and the root, an ask, an offer and a finish. Either
   // mirror may begin one, and a second overlaps two rounds.
@@ -102,7 +99,7 @@ test "however messages are repeated and delayed, one tile's traffic is in step w
 }
 
 test "nothing crosses a split until it heals" {
-  var cluster = trio()
+  var cluster = new_cluster(3)
   cluster.split([0, 1])
   cluster.publish(0, harbor, "docks".bytes)
   cluster.run_for(5s)
@@ -114,7 +111,7 @@ test "nothing crosses a split until it heals" {
 }
 
 test "a message that's stopped on its way counts as lost" {
-  var cluster = trio()
+  var cluster = new_cluster(3)
   cluster.run_for(340ms)  // The first mirror has just begun a repair with the second.
   if each(true, false) { cluster.split([1]) } else { cluster.crash(1) }
   cluster.run_for(10ms)
@@ -122,7 +119,7 @@ test "a message that's stopped on its way counts as lost" {
 }
 
 test "a request that can't be carried out is refused" {
-  var cluster = trio()
+  var cluster = new_cluster(3)
   cluster.crash(0)
   expect cluster.publish(0, harbor, "docks".bytes) fails Refusal.down
   expect cluster.withdraw(0, harbor) fails Refusal.down
@@ -132,7 +129,7 @@ test "a request that can't be carried out is refused" {
 }
 
 test "settling brings each side of a split to agree, even if the network was losing everything" {
-  var cluster = trio(Faults { loss: 100 })
+  var cluster = new_cluster(3, Faults { loss: 100 })
   cluster.split([2])
   cluster.publish(0, harbor, "docks".bytes)
   cluster.run_for(10s)
@@ -156,7 +153,7 @@ fn Cluster.root(self, id: MirrorId) -> digests.Fingerprint {
 }
 
 test "mirrors whose fingerprints match haven't settled if their images differ" {
-  var cluster = trio(), forgery = Bucket.new()
+  var cluster = new_cluster(3), forgery = Bucket.new()
   cluster.publish(0, harbor, "docks".bytes)
   _ = cluster.settle()
 
@@ -167,7 +164,7 @@ test "mirrors whose fingerprints match haven't settled if their images differ" {
 }
 
 test "a tile that one mirror alone has is a difference, and an empty bucket isn't" {
-  var cluster = trio()
+  var cluster = new_cluster(3)
   id = each(0..3)
   cluster.swap_disk(id, Bucket.new())
   expect cluster.agrees()
@@ -176,7 +173,7 @@ test "a tile that one mirror alone has is a difference, and an empty bucket isn'
 }
 
 test "all three write one tile at once, and end up showing the same image" (seed: u32) {
-  var cluster = trio(stormy, Int(seed))
+  var cluster = new_cluster(3, stormy, Int(seed))
   for id in 0..3 { cluster.publish(id, harbor, "by {id}".bytes) }
   cluster.withdraw(0, harbor)
   cluster.run_for(1s)
@@ -188,7 +185,7 @@ test "all three write one tile at once, and end up showing the same image" (seed
 }
 
 test "finishing brings everyone back and outlasts the markers" {
-  var cluster = trio(stormy)
+  var cluster = new_cluster(3, stormy)
   cluster.publish(0, harbor, "docks".bytes)
   _ = cluster.settle()
   cluster.split([1])
@@ -200,12 +197,12 @@ test "finishing brings everyone back and outlasts the markers" {
 }
 
 test "a wait that can never end is reported" {
-  var cluster = trio()
+  var cluster = new_cluster(3)
   expect cluster.run_calmly_until(_ => false) fails NeverSettled {}
 }
 
 test "the referee catches a mirror that returns with a blank disk" {
-  var cluster = trio()
+  var cluster = new_cluster(3)
   cluster.publish(1, harbor, "docks".bytes)
   cluster.nodes[1].state = :crashed(Map())
 
@@ -226,7 +223,7 @@ test "an old copy counts as the hard case just if its tile was purged while it w
   edits: Edits,
 ) {
   set_time_limit(120s)
-  var cluster = trio(), was_purged = false
+  var cluster = new_cluster(3), was_purged = false
   cluster.publish(2, harbor, "docks".bytes)
   _ = cluster.settle()
   cluster.crash(2)
@@ -247,7 +244,7 @@ test "an old copy counts as the hard case just if its tile was purged while it w
 }
 
 test "a mirror that joins serves nothing until it has heard from a member that's away" {
-  var cluster = trio(stormy, each(0..4))
+  var cluster = new_cluster(3, stormy, each(0..4))
   cluster.publish(0, harbor, "docks".bytes)
   _ = cluster.settle()
   cluster.split([0])
@@ -266,7 +263,7 @@ test "a mirror that joins serves nothing until it has heard from a member that's
 }
 
 test "a filling mirror can meet the members one at a time, with crashes in between" {
-  var cluster = trio(Faults { loss: 100 })
+  var cluster = new_cluster(3, Faults { loss: 100 })
   cluster.join("d")
   for id in 0..3 {
     expect cluster.status(3) == :filling
@@ -280,7 +277,7 @@ test "a filling mirror can meet the members one at a time, with crashes in betwe
 }
 
 test "a filling mirror waits for one that joined after it" {
-  var cluster = trio()
+  var cluster = new_cluster(3)
   cluster.join("d")
   cluster.join("e")
   cluster.crash(4)
@@ -296,8 +293,7 @@ test "a filling mirror waits for one that joined after it" {
 fn Cluster.write_until(edit self, id: MirrorId, status: Status) -> Bool {
   for count in 0..1500 {
     if @status(id) == status { return true }
-    tile = tiles.numbered(count % 7) else panic("it's on the map")
-    @publish(count % 2, tile, "image {count}".bytes)
+    @publish(count % 2, numbered(count % 7), "image {count}".bytes)
     @run_for(40ms)
   }
 
@@ -305,13 +301,13 @@ fn Cluster.write_until(edit self, id: MirrorId, status: Status) -> Bool {
 }
 
 test "steady writing doesn't keep a mirror filling" {
-  var cluster = pair(each(Faults { delay: 1s }, stormy), depth: each(0, 1, 4))
+  var cluster = new_cluster(2, each(Faults { delay: 1s }, stormy), depth: each(0, 1, 4))
   cluster.join("c")
   expect cluster.write_until(2, :serving)
 }
 
 test "a filling mirror goes back to a member it had caught up with, if that may have inherited" {
-  var cluster = trio(seed: each(0..4))
+  var cluster = new_cluster(3, seed: each(0..4))
   cluster.publish(0, harbor, "docks".bytes)
   _ = cluster.settle()
   cluster.split([0])
@@ -334,7 +330,7 @@ test "a filling mirror goes back to a member it had caught up with, if that may 
 }
 
 test "a wipe at any point of a repair loses a write just if it lists it" {
-  var cluster = pair(Faults { repeat: 100 }, depth: each(1, 2))
+  var cluster = new_cluster(2, Faults { repeat: 100 }, depth: each(1, 2))
   cluster.publish(0, airport, "runway".bytes)
   _ = cluster.settle()
   cluster.publish(0, airport, "terminal".bytes)
@@ -350,7 +346,7 @@ test "a wipe at any point of a repair loses a write just if it lists it" {
 }
 
 test "a write is lost with the last disk that has heard of it, whoever made it" {
-  var cluster = trio()
+  var cluster = new_cluster(3)
   cluster.split([2])
   cluster.publish(0, harbor, "docks".bytes)
   cluster.withdraw(0, harbor)
@@ -365,7 +361,7 @@ test "a write is lost with the last disk that has heard of it, whoever made it" 
 }
 
 test "a leaving mirror serves nothing, and is still leaving after a restart" {
-  var cluster = trio()
+  var cluster = new_cluster(3)
   cluster.publish(2, harbor, "docks".bytes)
   cluster.split([2])
   cluster.retire(2)
@@ -383,7 +379,7 @@ test "a leaving mirror serves nothing, and is still leaving after a restart" {
 }
 
 test "leaving mirrors repair each other, so either can hand over for both" {
-  var cluster = trio()
+  var cluster = new_cluster(3)
   cluster.join("d")
   cluster.split([2, 3])
   cluster.publish(2, harbor, "docks".bytes)
@@ -397,7 +393,7 @@ test "leaving mirrors repair each other, so either can hand over for both" {
 }
 
 test "a filling mirror goes back to a member that a leaving one may have handed over to" {
-  var cluster = trio(seed: each(0..4))
+  var cluster = new_cluster(3, seed: each(0..4))
   cluster.split([0])
   cluster.publish(0, harbor, "docks".bytes)
   cluster.join("d")
@@ -413,23 +409,19 @@ test "a filling mirror goes back to a member that a leaving one may have handed 
 }
 
 test "a map can move wholly to new mirrors while they're still filling" (seed: u32) {
-  var cluster = trio(stormy, Int(seed))
-  for id in 0..3 {
-    cluster.publish(id, tiles.numbered(id) else panic("it's on the map"), "by {id}".bytes)
-  }
+  var cluster = new_cluster(3, stormy, Int(seed))
+  for id in 0..3 { cluster.publish(id, numbered(id), "by {id}".bytes) }
 
   cluster.join("d")
   cluster.join("e")
   for id in 0..3 { cluster.retire(id) }
   _ = cluster.settle()
   expect cluster.roster.members == [3, 4]
-  for id in 0..3 {
-    expect cluster.look_up(3, tiles.numbered(id) else panic("it's on the map")) == image("by {id}")
-  }
+  for id in 0..3 { expect cluster.look_up(3, numbered(id)) == image("by {id}") }
 }
 
 test "steady writing doesn't keep two mirrors leaving" {
-  var cluster = pair(each(Faults { delay: 1s }, stormy), depth: each(0, 1, 4))
+  var cluster = new_cluster(2, each(Faults { delay: 1s }, stormy), depth: each(0, 1, 4))
   cluster.join("c")
   cluster.join("d")
   _ = cluster.settle()
@@ -442,7 +434,7 @@ test "steady writing doesn't keep two mirrors leaving" {
 }
 
 test "a filling is timed until it ends or is cut short" {
-  var cluster = trio()
+  var cluster = new_cluster(3)
   cluster.run_for(5s)
   cluster.split([0])
   _ = cluster.wipe(0)
@@ -459,10 +451,8 @@ test "a filling is timed until it ends or is cut short" {
   expect 2m < cluster.longest_filling < 2m + 5s
 }
 
-fn numbered(number: Int) -> Tile { tiles.numbered(number) else panic("it's on the map") }
-
 test "a restored mirror is only sent the images that its backup lacks" {
-  var cluster = pair(Faults {}, depth: each(0, 1, 3))
+  var cluster = new_cluster(2, depth: each(0, 1, 3))
   for number in 0..20 { cluster.publish(number % 2, numbered(number), "roads".bytes) }
   _ = cluster.settle()
   cluster.back_up(0)
@@ -478,7 +468,7 @@ test "a restored mirror is only sent the images that its backup lacks" {
 }
 
 test "a restore changes no other disk and no backup, and a backup changes no disk" {
-  var cluster = trio(stormy)
+  var cluster = new_cluster(3, stormy)
   cluster.publish(0, harbor, "docks".bytes)
   cluster.join("d")
   cluster.run_for(500ms)
@@ -494,7 +484,7 @@ test "a restore changes no other disk and no backup, and a backup changes no dis
 }
 
 test "a restore brings back no image that the mirror knows to be withdrawn" {
-  var cluster = trio()
+  var cluster = new_cluster(3)
   cluster.publish(0, harbor, "docks".bytes)
   cluster.back_up(0)
   cluster.withdraw(0, harbor)
@@ -507,7 +497,7 @@ test "a restore brings back no image that the mirror knows to be withdrawn" {
 }
 
 test "a restored mirror doesn't serve an old copy from its backup" {
-  var cluster = trio(stormy, each(0..4))
+  var cluster = new_cluster(3, stormy, each(0..4))
   cluster.publish(0, harbor, "docks".bytes)
   _ = cluster.settle()
   cluster.back_up(1)
@@ -524,7 +514,7 @@ test "a restored mirror doesn't serve an old copy from its backup" {
 }
 
 test "a restore keeps what was handed over to the mirror, but not its progress in filling" {
-  var cluster = trio()
+  var cluster = new_cluster(3)
   cluster.back_up(0)
   cluster.join("d")
   cluster.split([2, 3])
@@ -546,7 +536,7 @@ test "a restore keeps what was handed over to the mirror, but not its progress i
 }
 
 test "a write in a backup only outlives its last disk if it has been restored by then" {
-  var cluster = trio()
+  var cluster = new_cluster(3)
   cluster.split([0])
   cluster.publish(0, harbor, "docks".bytes)
   cluster.back_up(0)
@@ -572,7 +562,7 @@ fn Cluster.wanted(self, id: MirrorId, peer: MirrorId) -> List<Tile> {
 }
 
 test "a restore brings back no lost write, and what that had overwritten is all that's fetched" {
-  var cluster = pair(Faults {}, depth: each(0, 3))
+  var cluster = new_cluster(2, depth: each(0, 3))
   for number in 0..5 { cluster.publish(0, numbered(number), "roads".bytes) }
   _ = cluster.settle()
   cluster.split([0])
@@ -596,7 +586,7 @@ test "a restore brings back no lost write, and what that had overwritten is all 
 }
 
 test "what a restore left out is lost with the last other disk, and what it gave is not" {
-  var cluster = trio(depth: each(0, 2))
+  var cluster = new_cluster(3, depth: each(0, 2))
   cluster.publish(0, harbor, "docks".bytes)
   _ = cluster.settle()
   cluster.split([2])
@@ -616,7 +606,7 @@ test "what a restore left out is lost with the last other disk, and what it gave
 }
 
 test "an image that a lost write replaced stays gone if the backup knew of its withdrawal too" {
-  var cluster = trio()
+  var cluster = new_cluster(3)
   cluster.publish(0, harbor, "docks".bytes)
   _ = cluster.settle()
   cluster.withdraw(1, harbor)
@@ -640,7 +630,7 @@ test "an image that a lost write replaced stays gone if the backup knew of its w
 }
 
 test "a marker that a lost write replaced goes early, as if it had been purged" {
-  var cluster = trio()
+  var cluster = new_cluster(3)
   cluster.publish(0, harbor, "docks".bytes)
   cluster.withdraw(0, harbor)
   _ = cluster.settle()
@@ -653,7 +643,7 @@ test "a marker that a lost write replaced goes early, as if it had been purged" 
 }
 
 test "a restored mirror can be the last to know of a withdrawal, whatever its marker's age" {
-  var cluster = trio(stormy, depth: each(0, 3))
+  var cluster = new_cluster(3, stormy, depth: each(0, 3))
   cluster.publish(0, harbor, "docks".bytes)
   _ = cluster.settle()
   cluster.crash(2)
@@ -673,7 +663,8 @@ test "a restored mirror can be the last to know of a withdrawal, whatever its ma
 test "whenever a restore comes, and however late answers are, nothing stale is served" (seed: u32) {
   set_time_limit(120s)
   var rng = random.new(seed)
-  var cluster = trio(Faults { loss: 20, delay: rng.below(8) * 1s }, Int(seed), depth: rng.below(2))
+  var cluster =
+    new_cluster(3, Faults { loss: 20, delay: rng.below(8) * 1s }, Int(seed), depth: rng.below(2))
   cluster.publish(0, airport, "runway".bytes)
   cluster.join("d")
   cluster.run_for(network.random_span(edit rng, 15s))
@@ -697,7 +688,7 @@ test "whenever a restore comes, and however late answers are, nothing stale is s
   expect cluster.look_up(3, harbor) != image("docks")
 }
 
-// Restores a mirror, and checks that it has heard of every version in the backup but the lost ones.
+// Restores a mirror, and checks that it has heard of every image in the backup but the lost ones.
 fn Cluster.restore_and_check(edit self, id: MirrorId, source: MirrorId, lost: [Version]) {
   _ = @restore(id, source)
   for leaf, patch in @backups[source].patches {
@@ -711,7 +702,7 @@ fn Cluster.restore_and_check(edit self, id: MirrorId, source: MirrorId, lost: [V
 test "all rules hold in any order of backups, restores, wipes and other steps" (seed: u32) {
   set_time_limit(120s)
   var rng = random.new(seed), lost = List<Version>()
-  var cluster = trio(stormy, Int(seed), depth: rng.below(2))
+  var cluster = new_cluster(3, stormy, Int(seed), depth: rng.below(2))
   for step in 0..100 {
     members = copy cluster.roster.members
     id = members[rng.below(members.size)]
@@ -739,7 +730,7 @@ test "all rules hold in any order of backups, restores, wipes and other steps" (
 
 // To search a message once for each reply would take minutes.
 test "a message takes time in step with its length, whatever its kind and whoever gets it" {
-  var cluster = trio(Faults { loss: 100 }, depth: each(5, 6))
+  var cluster = new_cluster(3, Faults { loss: 100 }, depth: each(5, 6))
   if each(true, false) { _ = cluster.wipe(0) } else { cluster.retire(0) }
   cluster.run_for(2s)
 
@@ -762,7 +753,7 @@ type Situation = whole | one_down | one_cut_off | one_filling | splits_come_and_
 
 // To read the whole map each time would take minutes.
 test "a settle takes time in step with what has changed, whoever is there to agree" {
-  var cluster = trio(depth: 4)
+  var cluster = new_cluster(3, depth: 4)
   for number in 0..10_000 { cluster.publish(0, numbered(number), "roads".bytes) }
   situation = each(Situation.all)
   match situation {
@@ -799,7 +790,7 @@ fn Cluster.has_no_difference(self) -> Bool {
 test "mirrors count as agreeing just when their disks are the same, after any steps" (seed: u32) {
   set_time_limit(120s)
   var rng = random.new(seed)
-  var cluster = trio(Faults { ..stormy, late_by: 5s }, Int(seed), depth: rng.below(2))
+  var cluster = new_cluster(3, Faults { ..stormy, late_by: 5s }, Int(seed), depth: rng.below(2))
   for step in 0..100 {
     members = copy cluster.roster.members
     id = members[rng.below(members.size)]

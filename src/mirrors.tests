@@ -1,8 +1,4 @@
-import ./helpers { airport, at, harbor, image }
-
-fn new_mirror(id: MirrorId, depth: Depth = 2) -> Mirror {
-  Mirror.start(id, id, Policy { depth, marker_life: 30s }, Map())
-}
+import ./helpers { airport, at, harbor, image, new_mirror, numbered }
 
 test "a tile can be published, withdrawn and published again" {
   var mirror = new_mirror(0)
@@ -62,14 +58,10 @@ fn versions_in(messages: [Message]) -> List<Version> {
   })
 }
 
-fn tile_numbered(number: Int) -> Tile { tiles.numbered(number) else panic("it's on the map") }
-
 test "among 2,000 tiles, no change costs one fingerprint, and one costs one path and one image" {
   depth = each(2, 3)
   var first = new_mirror(0, depth), second = new_mirror(1, depth)
-  for number in 0..2000 {
-    _ = first.publish(tile_numbered(number), "roads".bytes, at(0))
-  }
+  for number in 0..2000 { _ = first.publish(numbered(number), "roads".bytes, at(0)) }
 
   expect versions_in(repair(edit first, edit second)).size == 2000
   expect repair(edit first, edit second) == [first.begin_repair()]
@@ -87,8 +79,8 @@ test "among 2,000 tiles, no change costs one fingerprint, and one costs one path
 test "a purge with nothing due doesn't take longer for all the markers that are waiting" {
   var mirror = new_mirror(0, depth: 4)
   for number in 0..10_000 {
-    _ = mirror.publish(tile_numbered(number), "roads".bytes, at(0))
-    _ = mirror.withdraw(tile_numbered(number), at(0))
+    _ = mirror.publish(numbered(number), "roads".bytes, at(0))
+    _ = mirror.withdraw(numbered(number), at(0))
   }
 
   // To look at every marker each time would take minutes.
@@ -102,12 +94,12 @@ test "to purge one marker doesn't take longer for all the others that are waitin
   var mirror = new_mirror(0, depth: 5)
   count = 100_000
   for number in 0..count {
-    _ = mirror.publish(tile_numbered(number), "roads".bytes, at(number))
-    _ = mirror.withdraw(tile_numbered(number), at(number))
+    _ = mirror.publish(numbered(number), "roads".bytes, at(number))
+    _ = mirror.withdraw(numbered(number), at(number))
   }
 
   for number in 0..count {
-    expect mirror.purge(at(number + 30)) == [mirror.leaf_of(tile_numbered(number))]
+    expect mirror.purge(at(number + 30)) == [mirror.leaf_of(numbered(number))]
     expect mirror.purge(at(number + 30)).is_empty()
   }
 

@@ -1,4 +1,4 @@
-const stormy = Faults { loss: 20, repeat: 10, delay: 1s, late: 5, late_by: 1m }
+const every_fault = Faults { loss: 20, repeat: 10, delay: 1s, late: 5, late_by: 1m }
 
 fn packet(from: MirrorId, to: MirrorId) -> Packet {
   Packet { from, to, sent_under: 0, message: :compare([]) }
@@ -13,7 +13,7 @@ fn Network.carry_burst(edit self) -> List<Flight> {
 }
 
 test "messages are lost, repeated, delayed and reordered at about the given rates" {
-  var network = Network.new(stormy, random.new(1))
+  var network = Network.new(every_fault, random.new(1))
   flights = network.carry_burst()
   senders = flights.map(flight => flight.packet.from)
   traffic = network.traffic
@@ -27,7 +27,7 @@ test "messages are lost, repeated, delayed and reordered at about the given rate
 }
 
 test "a calm network delivers each message once, in order" {
-  var network = Network.new(stormy, random.new(1))
+  var network = Network.new(every_fault, random.new(1))
   network.is_calm = true
   expect network.carry_burst().map(flight => flight.packet.from) == List.filled_by(1000, n => n)
 }

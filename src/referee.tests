@@ -1,7 +1,6 @@
 // These tests play the part of mirrors, mostly faulty ones.
 import ./digests { root }
-import ./helpers { at, harbor, image, version }
-import ./mirrors { Policy }
+import ./helpers { at, harbor, image, new_mirror, version }
 
 // Mirror 0 publishes a tile, replaces it and then withdraws it.
 table Edit   | serial: Int | version: Version {
@@ -74,7 +73,7 @@ test "no marker or old copy may be left at the end" {
 }
 
 fn mirror_with_harbor() -> Mirror {
-  var mirror = Mirror.start(0, 0, Policy { depth: 1, marker_life: 30s }, Map())
+  var mirror = new_mirror(0, depth: 1)
   _ = mirror.publish(harbor, "docks".bytes, at(0))
   mirror
 }
@@ -145,7 +144,7 @@ fn serve_after(edits: [Edit], held: [Edit]) {
   var referee = referee_after(edits)
   referee.begin_filling(2)
   referee.inspect(2, root, holding(held))
-  referee.end_filling(Mirror.start(2, 2, Policy { depth: 0, marker_life: 30s }, Map()))
+  referee.end_filling(new_mirror(2, depth: 0))
 }
 
 test "a filling mirror may not begin to serve without a live tile, or before it has heard" {
@@ -155,7 +154,7 @@ test "a filling mirror may not begin to serve without a live tile, or before it 
 }
 
 test "a mirror that has filled may never hold what an earlier write replaced, but a later may wait" {
-  var mirror = Mirror.start(0, 0, Policy { depth: 0, marker_life: 30s }, Map())
+  var mirror = new_mirror(0, depth: 0)
   _ = mirror.publish(harbor, "docks".bytes, at(0))
   var referee = referee_after([:first])
   referee.begin_filling(2)
@@ -216,7 +215,7 @@ test "a mirror may not go until its heir has heard of all its writes, even purge
 }
 
 test "a mirror may not go while its heir has a gap in what it has heard" {
-  var mirror = mirror_with_harbor(), heir = Mirror.start(1, 1, mirror.policy, Map())
+  var mirror = mirror_with_harbor(), heir = new_mirror(1, depth: 1)
   _ = mirror.publish(harbor, "marina".bytes, at(0))
   leaf = mirror.leaf_of(harbor)
   patch = mirror.patch_for(leaf, Seen.new()).without(Set.of([Edit.first.stamp()]))
@@ -225,7 +224,7 @@ test "a mirror may not go while its heir has a gap in what it has heard" {
 }
 
 test "a restored mirror has to know of its backup's withdrawals, unless they were lost" {
-  var mirror = Mirror.start(1, 1, Policy { depth: 0, marker_life: 30s }, Map()), seen = Seen.new()
+  var mirror = new_mirror(1, depth: 0), seen = Seen.new()
   var referee = referee_after(Edit.all)
   for _ in Edit.all {
     referee.inspect_restore(mirror, root, seen)

@@ -1,5 +1,6 @@
 // In these tests the referee does most of the checking, and fails the run if a rule is broken.
 import ./cluster { Setup }
+import ./helpers { numbered }
 import ./mirrors { Policy }
 import ./network { Faults }
 
@@ -38,7 +39,7 @@ test "the rules hold in any storm, and every mirror ends up showing the same map
   policy = Policy { depth, marker_life: marker_life * 4s }
   cluster = after(storm, Setup { ..setup_with(Int(seed)), policy })
 
-  pool = List.filled_by(storm.tiles, number => tiles.numbered(number) else panic("on the map"))
+  pool = List.filled_by(storm.tiles, numbered)
   maps = List.filled_by(storm.mirrors, id => {
     mirror = cluster.mirror(id) else panic("all have returned")
     pool.map(tile => mirror.look_up(tile))
@@ -100,7 +101,7 @@ test "the rules hold while mirrors come and go, and all that stay end up serving
   cluster =
     after(storm, Setup { ..setup_with(Int(seed)), policy: Policy { depth, marker_life: 3s } })
 
-  pool = List.filled_by(storm.tiles, number => tiles.numbered(number) else panic("on the map"))
+  pool = List.filled_by(storm.tiles, numbered)
   maps = cluster.roster.members.map(id => pool.map(tile => cluster.look_up(id, tile)))
   expect maps.size >= 2 and maps.all(map => map == maps[0])
   expect maps[0].count(shown => shown is not none) == cluster.referee.live_tile_count()

@@ -1,14 +1,7 @@
 import random
-import ./digests { Depth }
-import ./helpers { airport, at, harbor, image }
-import ./mirrors { Policy }
-import ./tiles
+import ./helpers { airport, at, harbor, image, new_mirror, numbered }
 
 const trio = Roster.new(3)
-
-fn new_mirror(id: MirrorId, depth: Depth = 2) -> Mirror {
-  Mirror.start(id, id, Policy { depth, marker_life: 30s }, Map())
-}
 
 // Runs a round's polls of one peer on a perfect network, and returns all of the messages. `meddle`
 // gets the peer before each of its turns.
@@ -154,7 +147,7 @@ test "wherever a survey is cut off, waiting is as cheap as at its start, and it 
   var mirror = new_mirror(0, depth), peer = new_mirror(1, depth)
   for number in 0..rng.below(100) {
     edit writer = if rng.chance(0.5) { mirror } else { peer }
-    _ = writer.publish(tiles.numbered(number) else panic("it's on the map"), "roads".bytes, at(0))
+    _ = writer.publish(numbered(number), "roads".bytes, at(0))
   }
 
   // It gets some way down the tree, and then the peer falls silent.
