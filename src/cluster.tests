@@ -688,46 +688,6 @@ test "whenever a restore comes, and however late answers are, nothing stale is s
   expect cluster.look_up(3, harbor) != image("docks")
 }
 
-// Restores a mirror, and checks that it has heard of every image in the backup but the lost ones.
-fn Cluster.restore_and_check(edit self, id: MirrorId, source: MirrorId, lost: [Version]) {
-  _ = @restore(id, source)
-  for leaf, patch in @backups[source].patches {
-    seen = @nodes[id].disk()[leaf].seen
-    for stamp, held in patch.news {
-      if held.content is :image(_) { expect seen.has(stamp) != lost.has(held) }
-    }
-  }
-}
-
-test "all rules hold in any order of backups, restores, wipes and other steps" (seed: u32) {
-  set_time_limit(120s)
-  var rng = random.new(seed), lost = List<Version>()
-  var cluster = new_cluster(3, stormy, Int(seed), depth: rng.below(2))
-  for step in 0..100 {
-    members = copy cluster.roster.members
-    id = members[rng.below(members.size)]
-    tile = numbered(rng.below(3))
-    {
-      match rng.below(11) {
-        0..=2 => cluster.publish(id, tile, "image {step}".bytes)
-        3 => cluster.withdraw(id, tile)
-        4 | 5 => cluster.back_up(id)
-        6 => lost.append(cluster.wipe(id))
-        7 => cluster.split(rng.sample(members, rng.below(members.size)))
-        8 => if members.size < 4 { cluster.join("m{step}") } else { cluster.retire(id) }
-        9 => _ = cluster.settle()
-        else => cluster.run_for(rng.below(10) * 1s)
-      }
-
-      if rng.chance(0.5) {
-        cluster.restore_and_check(id, rng.below(cluster.names.size), lost)
-      }
-    } catch Refusal(_) {}
-  }
-
-  _ = cluster.finish()
-}
-
 // To search a message once for each reply would take minutes.
 test "a message takes time in step with its length, whatever its kind and whoever gets it" {
   var cluster = new_cluster(3, Faults { loss: 100 }, depth: each(5, 6))
@@ -787,35 +747,125 @@ fn Cluster.has_no_difference(self) -> Bool {
   )
 }
 
+// `wait` lets time pass at one go. `watch` stops often, to compare `agrees` with its model.
+type Step =
+  | publish
+  | withdraw
+  | crash_or_restart
+  | back_up
+  | restore
+  | wipe
+  | split
+  | join_or_retire
+  | settle
+  | wait
+  | watch
+
+// A run of random steps, with the writes that its wipes have listed as lost.
+data Walk { cluster: Cluster, rng: random.Rng, lost: List<Version> = [], step_count: Int = 0 }
+
+fn Walk.new(seed: u32, faults: Faults) -> Walk {
+  var rng = random.new(seed)
+  cluster = new_cluster(3, faults, Int(seed), depth: rng.below(2))
+  Walk { cluster, rng }
+}
+
+// Has a random member take a step that's drawn with these odds. Returns that member.
+fn Walk.take_any_step(edit self, odds: [(Step, Size)]) -> MirrorId {
+  steps = odds.flat_map(((step, count)) => List.filled(count, step))
+  id = @cluster.roster.members[@rng.below(@cluster.roster.members.size)]
+  @take_step(id, steps[@rng.below(steps.size)]) catch Refusal(_) {}
+  id
+}
+
+fn Walk.take_step(edit self, id: MirrorId, step: Step) {
+  @step_count += 1
+  members = copy @cluster.roster.members
+  tile = numbered(@rng.below(3))
+  match step {
+    :publish => @cluster.publish(id, tile, "image {@step_count}".bytes)
+    :withdraw => @cluster.withdraw(id, tile)
+    :crash_or_restart => if @cluster.status(id) is :down {
+      @cluster.restart(id)
+    } else {
+      @cluster.crash(id)
+    }
+    :back_up => @cluster.back_up(id)
+    :restore => @restore_and_check(id, @rng.below(@cluster.names.size))
+    :wipe => @lost.append(@cluster.wipe(id))
+    :split => @cluster.split(@rng.sample(members, @rng.below(members.size)))
+    :join_or_retire => if members.size < 4 {
+      @cluster.join("m{@step_count}")
+    } else {
+      @cluster.retire(id)
+    }
+    :settle => {
+      _ = @cluster.settle()
+      expect @cluster.has_no_difference()
+    }
+    :wait => @cluster.run_for(@rng.below(10) * 1s)
+    :watch => for _ in 0..@rng.below(20) {
+      @cluster.run_for(700ms)
+      expect @cluster.agrees() == @cluster.has_no_difference()
+    }
+  }
+}
+
+// Restores a mirror, and checks that it has heard of every image in the backup but the lost ones.
+fn Walk.restore_and_check(edit self, id: MirrorId, source: MirrorId) {
+  _ = @cluster.restore(id, source)
+  for leaf, patch in @cluster.backups[source].patches {
+    seen = @cluster.nodes[id].disk()[leaf].seen
+    for stamp, held in patch.news {
+      if held.content is :image(_) { expect seen.has(stamp) != @lost.has(held) }
+    }
+  }
+}
+
+test "all rules hold in any order of backups, restores, wipes and other steps" (seed: u32) {
+  set_time_limit(120s)
+  odds: List<(Step, Size)> = [
+    (:publish, 3),
+    (:withdraw, 1),
+    (:back_up, 2),
+    (:wipe, 1),
+    (:split, 1),
+    (:join_or_retire, 1),
+    (:settle, 1),
+    (:wait, 1),
+  ]
+
+  var walk = Walk.new(seed, stormy)
+  for _ in 0..100 {
+    id = walk.take_any_step(odds)
+    if walk.rng.chance(0.5) {
+      walk.take_step(id, :restore) catch Refusal(_) {}
+    }
+  }
+
+  _ = walk.cluster.finish()
+}
+
 test "mirrors count as agreeing just when their disks are the same, after any steps" (seed: u32) {
   set_time_limit(120s)
-  var rng = random.new(seed)
-  var cluster = new_cluster(3, Faults { ..stormy, late_by: 5s }, Int(seed), depth: rng.below(2))
-  for step in 0..100 {
-    members = copy cluster.roster.members
-    id = members[rng.below(members.size)]
-    tile = numbered(rng.below(3))
-    {
-      match rng.below(16) {
-        0 | 1 => cluster.publish(id, tile, "image {step}".bytes)
-        2 | 3 => cluster.withdraw(id, tile)
-        4 => if cluster.status(id) is :down { cluster.restart(id) } else { cluster.crash(id) }
-        5 => cluster.back_up(id)
-        6 => _ = cluster.restore(id, rng.below(cluster.names.size))
-        7 => _ = cluster.wipe(id)
-        8 => cluster.split(rng.sample(members, rng.below(members.size)))
-        9 => if members.size < 4 { cluster.join("m{step}") } else { cluster.retire(id) }
-        10..=12 => {
-          _ = cluster.settle()
-          expect cluster.has_no_difference()
-        }
-        else => for _ in 0..rng.below(20) {
-          cluster.run_for(700ms)
-          expect cluster.agrees() == cluster.has_no_difference()
-        }
-      }
-    } catch Refusal(_) {}
+  odds: List<(Step, Size)> = [
+    (:publish, 2),
+    (:withdraw, 2),
+    (:crash_or_restart, 1),
+    (:back_up, 1),
+    (:restore, 1),
+    (:wipe, 1),
+    (:split, 1),
+    (:join_or_retire, 1),
+    (:settle, 3),
+    (:watch, 3),
+  ]
 
-    if rng.chance(0.5) { expect cluster.agrees() == cluster.has_no_difference() }
+  var walk = Walk.new(seed, Faults { ..stormy, late_by: 5s })
+  for _ in 0..100 {
+    _ = walk.take_any_step(odds)
+    if walk.rng.chance(0.5) {
+      expect walk.cluster.agrees() == walk.cluster.has_no_difference()
+    }
   }
 }
