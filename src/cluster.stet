@@ -8,11 +8,13 @@ import ./digests { Branch }
 import ./mirrors { Message, Mirror, Policy, Saved }
 import ./network { Faults, Network, Packet, Span }
 import ./outboxes { Outbox }
-import ./referee { Referee, Violation }
+import ./referee { Referee }
+import ./reply_checks
 import ./rosters { Roster }
 import ./stamps { MirrorId, Seen, Stamp }
 import ./surveys { Survey }
 import ./tiles { Tile }
+import ./violations { Violation }
 
 // Each mirror purges and begins a repair once in this time.
 const round_length = 1s
@@ -352,7 +354,7 @@ fn Cluster.deliver(edit self, packet: Packet) {
     panic("patches go to the mirror that asked for them, and only a wipe makes it forget")
   }
 
-  referee.inspect_replies(mirror, packet.message, replies)
+  reply_checks.inspect_replies(mirror, packet.message, replies)
   if packet.message is :offer(leaf, _) | :finish(leaf, _) { @inspect(packet.to, leaf) }
   for message in take replies {
     if @nodes[packet.to].outbox.admit(packet.from, message) {

@@ -21,3 +21,9 @@ pub fn version(tile: Tile, content: Content, seconds: Int = 0) -> Version {
 pub fn new_mirror(id: MirrorId, depth: Depth = 2) -> Mirror {
   Mirror.start(id, id, Policy { depth, marker_life: 30s }, Map())
 }
+
+pub fn mirror_with_harbor() -> Mirror {
+  var mirror = new_mirror(0, depth: 1)
+  _ = mirror.publish(harbor, "docks".bytes, at(0))
+  mirror
+}

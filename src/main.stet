@@ -7,9 +7,9 @@ import ./digests { Depth }
 import ./mirrors { Policy }
 import ./network { Faults, Percent, Span }
 import ./player { StepFailed }
-import ./referee { Violation }
 import ./scripts { BadLine }
 import ./storms { Storm }
+import ./violations { Violation }
 
 // Simulates map mirrors that repair their differences over an unreliable network.
 data Options {

@@ -1,43 +1,14 @@
 // Watches a simulation and stops it when a rule is broken. It remembers every write for good, and
 // judges what mirrors hold by their versions alone, without looking at their vectors or
-// fingerprints. It judges what they send by the message that they're replying to. Only when members
-// change or are restored does it ask their vectors what they've heard of, since a purged marker
-// leaves no other trace.
+// fingerprints. Only when members change or are restored does it ask their vectors what they've
+// heard of, since a purged marker leaves no other trace. reply_checks judges what they send.
 import ./backups { Lineage }
-import ./buckets { Patch, Version }
+import ./buckets { Version }
 import ./digests { Branch }
-import ./mirrors { Digest, Message, Mirror, Saved }
+import ./mirrors { Mirror, Saved }
 import ./stamps { MirrorId, Seen, Stamp }
 import ./tiles { Tile }
-
-pub table Offense  | description: Str {
-  came_back        | "holds a version that it knew to be withdrawn, replaced or purged"
-  lost             | "lacks an image that nobody withdrew or replaced"
-  forged           | "holds a version that nobody wrote"
-  stamp_reused     | "used a stamp twice"
-  stale            | "still holds a withdrawn or replaced image"
-  marker_kept      | "still holds a marker"
-  needless_descent | "descended where no fingerprints disagreed"
-  needless_version | "sent a version that its peer had said it knew of"
-  served_early     | "began to serve before it had heard of an earlier write"
-  left_early       | "left before a staying member had heard all that it had"
-  forgot           | "hasn't heard of a withdrawal that its backup had"
-  written_off      | "knows of a write that was listed as lost"
-  uncalled_for     | "sent a reply that the message didn't call for"
-}
-
-pub type Place = tile(Tile) | branch(Branch)
-
-pub Place is Shown {
-  fn text(self) -> Text {
-    match self {
-      :tile(tile) => "tile {tile}"
-      :branch(branch) => "branch {branch}"
-    }
-  }
-}
-
-pub data Violation { mirror: MirrorId, place: Place, offense: Offense }
+import ./violations { Offense, Violation }
 
 // `order` counts the writes before it, in all leaves.
 data Write {
@@ -224,71 +195,6 @@ pub fn inspect_handover(mirror: Mirror, heir: Saved) {
 
 fn has_heard_of(disk: Saved, leaf: Branch, stamp: Stamp) -> Bool {
   disk.get(leaf) is some(bucket) and bucket.seen.has(stamp)
-}
-
-// Checks that only differences travel. Call this with a mirror's replies to each message.
-pub fn inspect_replies(mirror: Mirror, heard: Message, replies: [Message]) {
-  if replies.is_empty() { return }  // That's all that a quiet round has.
-
-  disputed = disputed_in(heard, mirror)
-  for reply in replies {
-    branch = subject_of(reply)
-    match (heard, reply) {
-      (:compare(_), :compare(ours)) if are_children(ours, branch) =>
-        inspect_descent(mirror.id, disputed, branch)
-      (:compare(_) | :tell(_), :ask(_, _)) => inspect_descent(mirror.id, disputed, branch)
-      (:tell(_), :poll(deeper)) => {
-        for parent in Set.of(deeper.map(child => child.parent() else digests.root)) {
-          inspect_descent(mirror.id, disputed, parent)
-        }
-      }
-      (:poll(asked), :tell(ours)) if ours.map(digest => digest.branch) == asked => {}
-      (:ask(leaf, seen), :offer(_, patch)) if leaf == branch =>
-        inspect_patch(mirror.id, seen, patch)
-      (:offer(leaf, theirs), :finish(_, patch)) if leaf == branch =>
-        inspect_patch(mirror.id, theirs.seen, patch)
-      else => fail Violation { mirror: mirror.id, place: :branch(branch), offense: :uncalled_for }
-    }
-  }
-}
-
-// The branch that a reply descends into, or the leaf that it repairs.
-fn subject_of(reply: Message) -> Branch {
-  match reply {
-    :compare(ours) | :tell(ours) => ours.first()?.branch.parent() else digests.root
-    :poll(branches) => branches.first()?.parent() else digests.root
-    :ask(leaf, _) | :offer(leaf, _) | :finish(leaf, _) => leaf
-  }
-}
-
-fn are_children(sent: [Digest], branch: Branch) -> Bool {
-  sent.all(digest => digest.branch.parent() == branch)
-}
-
-// The branches for which a message has a fingerprint that isn't the mirror's own.
-fn disputed_in(heard: Message, mirror: Mirror) -> Set<Branch> {
-  var disputed = Set<Branch>()
-  if heard is :compare(theirs) | :tell(theirs) {
-    for digest in theirs {
-      if digest != mirror.digest(digest.branch) { disputed.add(digest.branch) }
-    }
-  }
-
-  disputed
-}
-
-fn inspect_descent(mirror: MirrorId, disputed: Set<Branch>, branch: Branch) {
-  if not disputed.has(branch) {
-    fail Violation { mirror, place: :branch(branch), offense: :needless_descent }
-  }
-}
-
-fn inspect_patch(mirror: MirrorId, known: Seen, patch: Patch) {
-  for stamp, version in patch.news {
-    if known.has(stamp) {
-      fail Violation { mirror, place: :tile(version.tile), offense: :needless_version }
-    }
-  }
 }
 
 fn Ledger.new(mirror_count: Size) -> Ledger { Ledger { views: List.filled(mirror_count, View {}) } }

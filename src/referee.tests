@@ -1,6 +1,6 @@
 // These tests play the part of mirrors, mostly faulty ones.
 import ./digests { root }
-import ./helpers { at, harbor, image, new_mirror, version }
+import ./helpers { at, harbor, image, mirror_with_harbor, new_mirror, version }
 
 // Mirror 0 publishes a tile, replaces it and then withdraws it.
 table Edit   | serial: Int | version: Version {
@@ -70,73 +70,6 @@ test "no marker or old copy may be left at the end" {
   marker = holding([:withdrawal])
   expect referee.audit(0, root, marker) fails Violation { offense: :marker_kept, .. }
   expect referee.audit(1, root, holding([:first])) fails Violation { offense: :stale, .. }
-}
-
-fn mirror_with_harbor() -> Mirror {
-  var mirror = new_mirror(0, depth: 1)
-  _ = mirror.publish(harbor, "docks".bytes, at(0))
-  mirror
-}
-
-fn other_than(digest: Digest) -> Digest { Digest { ..digest, fingerprint: [7; 32] } }
-
-test "a mirror may descend only into a branch whose fingerprint it was sent, and disputes" {
-  mirror = mirror_with_harbor()
-  leaf = mirror.leaf_of(harbor)
-  (branch, reply) = each(
-    (root, Message.compare(root.children().map(child => mirror.digest(child)))),
-    (leaf, Message.ask(leaf, mirror.buckets[leaf].seen)),
-  )
-
-  ours = mirror.digest(branch)
-  elsewhere = other_than(mirror.digest(Branch { level: 1, prefix: 15 - leaf.prefix }))
-  inspect_replies(mirror, :compare([elsewhere, other_than(ours)]), [reply])
-
-  needless = Violation { mirror: 0, place: :branch(branch), offense: :needless_descent }
-  expect inspect_replies(mirror, :compare([elsewhere, ours]), [reply]) fails needless
-  expect inspect_replies(mirror, :compare([elsewhere]), [reply]) fails needless
-}
-
-test "a survey may descend only into a branch that it disputes, too" {
-  mirror = mirror_with_harbor()
-  leaf = mirror.leaf_of(harbor)
-  (branch, reply) = each((root, Message.poll(root.children())), (leaf, mirror.descend(leaf)))
-  ours = mirror.digest(branch)
-  inspect_replies(mirror, :tell([other_than(ours)]), [reply])
-
-  needless = Violation { mirror: 0, place: :branch(branch), offense: :needless_descent }
-  expect inspect_replies(mirror, :tell([ours]), [reply]) fails needless
-}
-
-test "a patch may not carry a version that the peer said it had seen" {
-  mirror = mirror_with_harbor()
-  leaf = mirror.leaf_of(harbor)
-  bucket = mirror.buckets[leaf]
-  (whole, lean) = (bucket.patch_for(Seen.new()), bucket.patch_for(bucket.seen))
-  inspect_replies(mirror, :ask(leaf, Seen.new()), [:offer(leaf, whole)])
-  inspect_replies(mirror, :ask(leaf, bucket.seen), [:offer(leaf, lean)])
-  inspect_replies(mirror, :offer(leaf, lean), [:finish(leaf, lean)])
-
-  needless = Violation { mirror: 0, place: :tile(harbor), offense: :needless_version }
-  expect inspect_replies(mirror, :ask(leaf, bucket.seen), [:offer(leaf, whole)]) fails needless
-  expect inspect_replies(mirror, :offer(leaf, lean), [:finish(leaf, whole)]) fails needless
-}
-
-test "a reply may not skip a step, change the subject or go on after the finish" {
-  mirror = mirror_with_harbor()
-  leaf = mirror.leaf_of(harbor)
-  patch = mirror.buckets[leaf].patch_for(Seen.new())
-  disputed = Message.compare([other_than(mirror.digest(root))])
-  (heard, reply) = each(
-    (disputed, Message.offer(leaf, patch)),
-    (disputed, mirror.begin_repair()),
-    (Message.poll([root]), Message.tell([mirror.digest(leaf)])),
-    (Message.ask(root, Seen.new()), Message.offer(leaf, patch)),
-    (Message.offer(root, patch), Message.finish(leaf, patch)),
-    (Message.finish(leaf, patch), Message.finish(leaf, patch)),
-  )
-
-  expect inspect_replies(mirror, heard, [reply]) fails Violation { offense: :uncalled_for, .. }
 }
 
 // Mirror 2 joins after these edits, and begins to serve with those versions and no vector.
