@@ -15,6 +15,7 @@ import ./stamps { MirrorId, Seen, Stamp }
 import ./surveys { Survey }
 import ./tiles { Tile }
 import ./violations { Violation }
+import ./write_log { WriteLog }
 
 // Each mirror purges and begins a repair once in this time.
 const round_length = 1s
@@ -67,6 +68,7 @@ pub type Cluster {
   pub readonly names: Names,
   pub readonly now: Duration = 0s,
   pub readonly network: Network,
+  pub readonly log: WriteLog = WriteLog.new(),
   pub readonly referee: Referee,
   pub readonly roster: Roster,
   pub readonly longest_filling: Duration = 0s,
@@ -130,24 +132,25 @@ pub fn Cluster.look_up(self, id: MirrorId, tile: Tile) -> Content? {
 fn Cluster.clock(self, id: MirrorId) -> Moment { @nodes[id].clock_at_start + @now }
 
 pub fn Cluster.publish(edit self, id: MirrorId, tile: Tile, image: Image) {
+  @write(id, tile, :image(image))
+}
+
+pub fn Cluster.withdraw(edit self, id: MirrorId, tile: Tile) { @write(id, tile, :marker) }
+
+fn Cluster.write(edit self, id: MirrorId, tile: Tile, take content: Content) {
   @refuse_unless_serving(id)
   now = @clock(id)
   edit mirror = @mirror(id) else panic("it's serving")
-  stamp = mirror.publish(tile, image, now)
-  @record(id, stamp, Version { tile, content: :image(image), written_at: now, written_by: id })
-}
+  leaf = digests.leaf_of(tile, mirror.policy.depth)
+  overwrote = write_log.held_of(mirror.buckets, leaf, tile)
+  stamp = match content {
+    :image(image) => mirror.publish(tile, image, now)
+    :marker => mirror.withdraw(tile, now) else fail Refusal.nothing_to_withdraw
+  }
 
-pub fn Cluster.withdraw(edit self, id: MirrorId, tile: Tile) {
-  @refuse_unless_serving(id)
-  now = @clock(id)
-  edit mirror = @mirror(id) else panic("it's serving")
-  stamp = mirror.withdraw(tile, now) else fail Refusal.nothing_to_withdraw
-  @record(id, stamp, Version { tile, content: :marker, written_at: now, written_by: id })
-}
-
-fn Cluster.record(edit self, id: MirrorId, stamp: Stamp, version: Version) {
-  leaf = digests.leaf_of(version.tile, @setup.policy.depth)
-  @referee.record(id, leaf, stamp, version)
+  version = Version { tile, content, written_at: now, written_by: id }
+  referee.inspect_stamp(@log, leaf, stamp, version)
+  @log.record(leaf, stamp, version, overwrote)
   @inspect(id, leaf)
 }
 
@@ -156,7 +159,7 @@ fn Cluster.inspect(edit self, id: MirrorId, leaf: Branch) {
   @agreements.note_change(id, leaf)
   :running(mirror) = @nodes[id].state else panic("only a running mirror changes")
   bucket = mirror.buckets.get(leaf) else return  // A leaving mirror may have declined the patch.
-  @referee.inspect(id, leaf, bucket.versions)
+  @referee.inspect(@log, id, leaf, bucket.versions)
 }
 
 pub fn Cluster.crash(edit self, id: MirrorId) {
@@ -178,7 +181,7 @@ pub fn Cluster.join(edit self, name: Text) {
   @names.push(name)
   clock_at_start = Moment.epoch() + network.random_span(edit @clock_rng, @setup.skew)
   @nodes.push(@empty_node(id, clock_at_start))
-  @referee.begin_filling(id)
+  @referee.begin_filling(@log, id)
 }
 
 fn Cluster.empty_node(self, id: MirrorId, clock_at_start: Moment) -> Node {
@@ -200,18 +203,19 @@ fn Cluster.time_filling(edit self, id: MirrorId) {
 // Destroys a mirror's disk. Returns the writes that were lost, in the order that they were made.
 pub fn Cluster.wipe(edit self, id: MirrorId) -> List<Version> {
   @refuse_if_gone(id)
-  lost = @referee.write_off(id, @known_only_to(id))
+  lost = @known_only_to(id)
   if @roster.is_staying(id) {
     @time_filling(id)
     @roster.replace_disk(id)
     @note_loss(id)
     @nodes[id] = @empty_node(id, @nodes[id].clock_at_start)
-    @referee.begin_filling(id)
+    @referee.begin_filling(@log, id)
   } else {
     @remove(id)
   }
 
-  lost
+  @referee.inspect_losses(@log, lost)
+  @log.write_off(lost)
 }
 
 pub fn Cluster.retire(edit self, id: MirrorId) {
@@ -250,6 +254,7 @@ fn Cluster.known_only_to(self, id: MirrorId) -> Map<Branch, Set<Stamp>> {
 // The list of members is known at once, so this reaches the mirrors that are down too.
 fn Cluster.note_loss(edit self, id: MirrorId) {
   @agreements.forget(id)
+  @referee.forget(id)
   for edit node in @nodes {
     if edit node.survey is some(survey) { survey.note_loss(id, @roster.edition) }
   }
@@ -269,17 +274,17 @@ pub fn Cluster.restore(edit self, id: MirrorId, source: MirrorId) -> Int {
 
   :running(mirror) = edit @nodes[id].state else panic("it's filling")
   for leaf, patch in backup.patches {
-    sound = patch.without(@referee.lineage(leaf).left_out(patch.seen))
+    sound = patch.without(@log.ledger(leaf).lineage().left_out(patch.seen))
     _ = mirror.receive(:finish(leaf, sound)) catch _ { panic("a backup suits any mirror") }
     @agreements.note_change(id, leaf)
-    @referee.inspect(id, leaf, mirror.buckets[leaf].versions)
-    @referee.inspect_restore(mirror, leaf, patch.seen)
+    @referee.inspect(@log, id, leaf, mirror.buckets[leaf].versions)
+    referee.inspect_restore(@log, mirror, leaf, patch.seen)
   }
 
   // The backup may have images that a peer has withdrawn since this mirror caught up with it.
   @roster.note_restore()
   @nodes[id].survey = Survey.to_fill(@roster.edition)
-  @referee.begin_filling(id)
+  @referee.begin_filling(@log, id)
   backup.tile_count()
 }
 
@@ -371,7 +376,7 @@ fn Cluster.deliver(edit self, packet: Packet) {
 fn Cluster.end_survey(edit self, id: MirrorId, peer: MirrorId) {
   :running(mirror) = @nodes[id].state else panic("it has just had a message")
   if @roster.is_staying(id) {
-    @referee.end_filling(mirror)
+    @referee.end_filling(@log, mirror)
     @nodes[id].survey = none
     @time_filling(id)
   } else {
@@ -379,7 +384,6 @@ fn Cluster.end_survey(edit self, id: MirrorId, peer: MirrorId) {
       mirror,
       if @roster.is_staying(peer) { @nodes[peer].disk() } else { Saved() },
     )
-    _ = @referee.write_off(id, Map())
     @remove(id)
   }
 
@@ -424,7 +428,7 @@ pub fn Cluster.finish(edit self) -> Duration {
   for leaf in @referee.leaves() {
     for id in @roster.members {
       :running(mirror) = @nodes[id].state else panic("every member was restarted")
-      @referee.audit(id, leaf, mirror.buckets.get(leaf)?.versions else nothing)
+      @referee.audit(@log, id, leaf, mirror.buckets.get(leaf)?.versions else nothing)
     }
   }
 

@@ -15,69 +15,91 @@ fn holding(edits: [Edit]) -> Map<Stamp, Version> {
   Map.of(edits, made => (made.stamp(), made.version))
 }
 
-fn referee_after(edits: [Edit]) -> Referee {
-  var referee = Referee.new(2)
+// A referee and the log that it reads, for a map with one leaf.
+data Game { log: WriteLog, referee: Referee }
+
+fn game_after(edits: [Edit]) -> Game {
+  var game = Game { log: WriteLog.new(), referee: Referee.new(2) }
   for made in edits {
-    referee.record(0, root, made.stamp(), made.version)
-    referee.inspect(0, root, holding([made]))
+    game.record(made)
+    game.inspect(0, holding([made]))
   }
 
-  referee
+  game
 }
 
-test "an old copy is allowed until its mirror hears otherwise" {
-  var referee = referee_after(Edit.all)
-  referee.inspect(1, root, holding([:first]))
-  referee.inspect(1, root, holding([:second]))
-  referee.inspect(0, root, holding([]))
-  expect referee.dropped_without_marker == 0
+// Each edit overwrites the one before it.
+fn Game.record(edit self, made: Edit) {
+  inspect_stamp(@log, root, made.stamp(), made.version)
+  overwrote = Edit.all[..Int(made)].last_items(1).map(earlier => earlier.stamp())
+  @log.record(root, made.stamp(), made.version, overwrote)
+}
 
-  referee.inspect(1, root, holding([]))
-  expect referee.dropped_without_marker == 1
-  referee.audit(each(0, 1), root, holding([]))
+fn Game.inspect(edit self, mirror: MirrorId, versions: Map<Stamp, Version>) {
+  @referee.inspect(@log, mirror, root, versions)
+}
+
+fn Game.audit(edit self, mirror: MirrorId, versions: Map<Stamp, Version>) {
+  @referee.audit(@log, mirror, root, versions)
+}
+
+fn Game.begin_filling(edit self, mirror: MirrorId) { @referee.begin_filling(@log, mirror) }
+
+fn Game.end_filling(edit self, mirror: Mirror) { @referee.end_filling(@log, mirror) }
+
+test "an old copy is allowed until its mirror hears otherwise" {
+  var game = game_after(Edit.all)
+  game.inspect(1, holding([:first]))
+  game.inspect(1, holding([:second]))
+  game.inspect(0, holding([]))
+  expect game.referee.dropped_without_marker == 0
+
+  game.inspect(1, holding([]))
+  expect game.referee.dropped_without_marker == 1
+  game.audit(each(0, 1), holding([]))
 }
 
 test "nothing may come back after the marker is purged, even if that mirror never held it" {
-  var referee = referee_after(Edit.all)
-  referee.inspect(1, root, holding([:withdrawal]))
-  for mirror in 0..2 { referee.inspect(mirror, root, holding([])) }
+  var game = game_after(Edit.all)
+  game.inspect(1, holding([:withdrawal]))
+  for mirror in 0..2 { game.inspect(mirror, holding([])) }
 
   returned = holding([each(Edit.all)])
-  expect referee.inspect(each(0, 1), root, returned) fails Violation { offense: :came_back, .. }
+  expect game.inspect(each(0, 1), returned) fails Violation { offense: :came_back, .. }
 }
 
 test "an image may not stay beside the marker that withdrew it" {
-  var referee = referee_after(Edit.all)
-  referee.inspect(1, root, holding([:second]))
+  var game = game_after(Edit.all)
+  game.inspect(1, holding([:second]))
   both = holding([:second, :withdrawal])
-  expect referee.inspect(1, root, both) fails Violation { offense: :came_back, .. }
+  expect game.inspect(1, both) fails Violation { offense: :came_back, .. }
 }
 
 test "a live image may not be dropped, altered or left unspread" {
-  var referee = referee_after([:first])
+  var game = game_after([:first])
   altered = Map.of_pairs([(Edit.first.stamp(), Edit.second.version)])
-  expect referee.inspect(0, root, holding([])) fails Violation { offense: :lost, .. }
-  expect referee.inspect(1, root, altered) fails Violation { offense: :forged, .. }
-  expect referee.audit(1, root, holding([])) fails Violation { offense: :lost, .. }
+  expect game.inspect(0, holding([])) fails Violation { offense: :lost, .. }
+  expect game.inspect(1, altered) fails Violation { offense: :forged, .. }
+  expect game.audit(1, holding([])) fails Violation { offense: :lost, .. }
 }
 
 test "a stamp may not be used twice" {
-  expect referee_after([:first, :first]) fails Violation { offense: :stamp_reused, .. }
+  expect game_after([:first, :first]) fails Violation { offense: :stamp_reused, .. }
 }
 
 test "no marker or old copy may be left at the end" {
-  var referee = referee_after(Edit.all)
+  var game = game_after(Edit.all)
   marker = holding([:withdrawal])
-  expect referee.audit(0, root, marker) fails Violation { offense: :marker_kept, .. }
-  expect referee.audit(1, root, holding([:first])) fails Violation { offense: :stale, .. }
+  expect game.audit(0, marker) fails Violation { offense: :marker_kept, .. }
+  expect game.audit(1, holding([:first])) fails Violation { offense: :stale, .. }
 }
 
 // Mirror 2 joins after these edits, and begins to serve with those versions and no vector.
 fn serve_after(edits: [Edit], held: [Edit]) {
-  var referee = referee_after(edits)
-  referee.begin_filling(2)
-  referee.inspect(2, root, holding(held))
-  referee.end_filling(new_mirror(2, depth: 0))
+  var game = game_after(edits)
+  game.begin_filling(2)
+  game.inspect(2, holding(held))
+  game.end_filling(new_mirror(2, depth: 0))
 }
 
 test "a filling mirror may not begin to serve without a live tile, or before it has heard" {
@@ -89,51 +111,50 @@ test "a filling mirror may not begin to serve without a live tile, or before it 
 test "a mirror that has filled may never hold what an earlier write replaced, but a later may wait" {
   var mirror = new_mirror(0, depth: 0)
   _ = mirror.publish(harbor, "docks".bytes, at(0))
-  var referee = referee_after([:first])
-  referee.begin_filling(2)
-  referee.record(0, root, Edit.second.stamp(), Edit.second.version)
-  referee.inspect(2, root, holding([:first]))
-  referee.end_filling(Mirror.start(2, 2, mirror.policy, mirror.buckets))
+  var game = game_after([:first])
+  game.begin_filling(2)
+  game.record(:second)
+  game.inspect(2, holding([:first]))
+  game.end_filling(Mirror.start(2, 2, mirror.policy, mirror.buckets))
 
-  referee.begin_filling(3)
-  referee.inspect(3, root, holding([:first]))
-  expect referee.end_filling(Mirror.start(3, 3, mirror.policy, mirror.buckets)) fails Violation {
+  game.begin_filling(3)
+  game.inspect(3, holding([:first]))
+  expect game.end_filling(Mirror.start(3, 3, mirror.policy, mirror.buckets)) fails Violation {
     offense: :stale,
     ..,
   }
 
   // This one's vector is right, but it takes an old copy afterward.
-  referee = referee_after(Edit.all)
+  game = game_after(Edit.all)
   _ = mirror.publish(harbor, "marina".bytes, at(0))
   _ = mirror.withdraw(harbor, at(0))
-  referee.begin_filling(2)
-  referee.end_filling(Mirror.start(2, 2, mirror.policy, mirror.buckets))
-  expect referee.inspect(2, root, holding([:first])) fails Violation { offense: :came_back, .. }
+  game.begin_filling(2)
+  game.end_filling(Mirror.start(2, 2, mirror.policy, mirror.buckets))
+  expect game.inspect(2, holding([:first])) fails Violation { offense: :came_back, .. }
 }
 
-fn lost(edits: [Edit]) -> Map<Branch, Set<Stamp>> {
-  Map.of_pairs([(root, Set.of(edits.map(made => made.stamp())))])
+// Mirror 0 is wiped, and these edits are listed as lost.
+fn Game.lose(edit self, edits: [Edit]) -> List<Version> {
+  lost = Map.of_pairs([(root, Set.of(edits.map(made => made.stamp())))])
+  @referee.forget(0)
+  @referee.inspect_losses(@log, lost)
+  @log.write_off(lost)
 }
 
 test "lost writes are listed in order and count as never made, so what they replaced is live" {
-  var referee = referee_after(Edit.all)
-  referee.inspect(1, root, holding([:first]))
-  expect referee.write_off(0, lost([:withdrawal, :second]))
-    == [Edit.second.version, Edit.withdrawal.version]
+  var game = game_after(Edit.all)
+  game.inspect(1, holding([:first]))
+  expect game.lose([:withdrawal, :second]) == [Edit.second.version, Edit.withdrawal.version]
 
-  referee.audit(0, root, holding([:first]))
-  expect referee.inspect(1, root, holding([])) fails Violation { offense: :lost, .. }
-  expect referee.inspect(0, root, holding([:second])) fails Violation { offense: :forged, .. }
+  game.audit(0, holding([:first]))
+  expect game.inspect(1, holding([])) fails Violation { offense: :lost, .. }
+  expect game.inspect(0, holding([:second])) fails Violation { offense: :forged, .. }
 }
 
 test "a write that another mirror knows of may not be listed as lost" {
-  var referee = referee_after(Edit.all)
-  referee.inspect(1, root, holding([each(Edit.second, :withdrawal)]))
-  expect referee.write_off(0, lost([:second])) fails Violation {
-    mirror: 1,
-    offense: :written_off,
-    ..,
-  }
+  var game = game_after(Edit.all)
+  game.inspect(1, holding([each(Edit.second, :withdrawal)]))
+  expect game.lose([:second]) fails Violation { mirror: 1, offense: :written_off, .. }
 }
 
 test "a mirror may not go until its heir has heard of all its writes, even purged ones" {
@@ -158,13 +179,13 @@ test "a mirror may not go while its heir has a gap in what it has heard" {
 
 test "a restored mirror has to know of its backup's withdrawals, unless they were lost" {
   var mirror = new_mirror(1, depth: 0), seen = Seen.new()
-  var referee = referee_after(Edit.all)
+  var game = game_after(Edit.all)
   for _ in Edit.all {
-    referee.inspect_restore(mirror, root, seen)
+    inspect_restore(game.log, mirror, root, seen)
     _ = seen.issue(0)
   }
 
-  expect referee.inspect_restore(mirror, root, seen) fails Violation { offense: :forgot, .. }
-  _ = referee.write_off(0, lost([:withdrawal]))
-  referee.inspect_restore(mirror, root, seen)
+  expect inspect_restore(game.log, mirror, root, seen) fails Violation { offense: :forgot, .. }
+  _ = game.lose([:withdrawal])
+  inspect_restore(game.log, mirror, root, seen)
 }

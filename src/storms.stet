@@ -178,7 +178,7 @@ fn Storm.report(self, cluster: Cluster, tally: Tally, time_to_agree: Duration) -
     ("images sent", traffic.images),
     ("old copies dropped after their marker was gone", cluster.referee.dropped_without_marker),
     ("seconds to agree once the storm was over", time_to_agree.seconds()),
-    ("tiles on every mirror at the end", cluster.referee.live_tile_count()),
+    ("tiles on every mirror at the end", cluster.log.live_tile_count()),
   ])
 
   rows: List<List<Text>> = counts.map(((label, count)) => [label, count.with_commas()])

@@ -46,7 +46,7 @@ test "the rules hold in any storm, and every mirror ends up showing the same map
   })
 
   expect maps.all(map => map == maps[0])
-  expect maps[0].count(shown => shown is not none) == cluster.referee.live_tile_count()
+  expect maps[0].count(shown => shown is not none) == cluster.log.live_tile_count()
 }
 
 test "storms do reach the hard case, where an old copy returns after its marker is gone" {
@@ -104,7 +104,7 @@ test "the rules hold while mirrors come and go, and all that stay end up serving
   pool = List.filled_by(storm.tiles, numbered)
   maps = cluster.roster.members.map(id => pool.map(tile => cluster.look_up(id, tile)))
   expect maps.size >= 2 and maps.all(map => map == maps[0])
-  expect maps[0].count(shown => shown is not none) == cluster.referee.live_tile_count()
+  expect maps[0].count(shown => shown is not none) == cluster.log.live_tile_count()
 }
 
 test "the rules hold when mirrors come and go at one instant, or every message meets a fault" {
