@@ -7,12 +7,12 @@ import ./buckets { Content, Image, Version }
 import ./digests { Branch }
 import ./mirrors { Message, Mirror, Policy, Saved }
 import ./network { Faults, Network, Packet, Span }
+import ./nodes { Node, Status }
 import ./outboxes { Outbox }
 import ./referee { Referee }
 import ./reply_checks
 import ./rosters { Roster }
 import ./stamps { MirrorId, Seen, Stamp }
-import ./surveys { Survey }
 import ./tiles { Tile }
 import ./violations { Violation }
 import ./write_log { WriteLog }
@@ -25,32 +25,6 @@ pub data Setup { seed: Int, policy: Policy, faults: Faults, skew: Span, is_trace
 
 pub type Names = List<Text> where it.size >= 2
 
-type State = running(Mirror) | crashed(Saved) | gone
-
-data Node {
-  state: State,
-  clock_at_start: Moment,
-  outbox: Outbox = Outbox.new(),
-  survey: Survey? = none,  // It has one while it's filling or leaving.
-  filling_since: Duration? = none,
-}
-
-fn Node.disk(self) -> read Saved {
-  match @state {
-    :running(mirror) => mirror.buckets
-    :crashed(saved) => saved
-    :gone => panic("only members have disks")
-  }
-}
-
-pub table Status | refusal: Refusal? {
-  serving        | none
-  filling        | :filling
-  leaving        | :leaving
-  down           | :down
-  gone           | :gone
-}
-
 pub table Refusal     | description: Str {
   serving             | "the mirror is serving"
   down                | "the mirror is down"
@@ -62,6 +36,15 @@ pub table Refusal     | description: Str {
   already_running     | "the mirror is already running"
   nothing_to_withdraw | "the mirror has no image of that tile"
   no_backup           | "there is no backup"
+}
+
+// Why a mirror refuses a request that needs it to have some other status.
+table refusal_when(status: Status) -> Refusal {
+  :serving => :serving
+  :filling => :filling
+  :leaving => :leaving
+  :down    => :down
+  :gone    => :gone
 }
 
 pub type Cluster {
@@ -84,9 +67,8 @@ pub type Cluster {
 
 pub fn Cluster.new(names: Names, setup: Setup) -> Cluster {
   var rng = random.new(setup.seed)
-  nodes = List.filled_by(names.size, id => Node {
-    state: :running(Mirror.start(id, id, setup.policy, Map())),
-    clock_at_start: Moment.epoch() + network.random_span(edit rng, setup.skew),
+  nodes = List.filled_by(names.size, id => {
+    Node.new(Mirror.start(id, id, setup.policy, Map()), draw_clock(edit rng, setup.skew))
   })
 
   Cluster {
@@ -101,32 +83,25 @@ pub fn Cluster.new(names: Names, setup: Setup) -> Cluster {
   }
 }
 
-// Returns none while the mirror is down, and once it's gone.
-pub fn Cluster.mirror(self, id: MirrorId) -> edit Mirror? {
-  if edit @nodes[id].state is :running(mirror) { mirror } else { none }
+// Returns what a new mirror's clock showed when the run began.
+fn draw_clock(edit rng: random.Rng, skew: Span) -> Moment {
+  Moment.epoch() + network.random_span(edit rng, skew)
 }
 
-pub fn Cluster.status(self, id: MirrorId) -> Status {
-  match @nodes[id].state {
-    :gone => :gone
-    :crashed(_) => :down
-    :running(_) if not @roster.is_staying(id) => :leaving
-    :running(_) => if @nodes[id].survey is none { :serving } else { :filling }
-  }
-}
+pub fn Cluster.status(self, id: MirrorId) -> Status { @nodes[id].status() }
 
 fn Cluster.refuse_if_gone(self, id: MirrorId) {
   if @status(id) is :gone { fail Refusal.gone }
 }
 
-fn Cluster.refuse_unless_serving(self, id: MirrorId) {
-  if @status(id).refusal is some(refusal) { fail refusal }
+fn Cluster.refuse_unless(self, id: MirrorId, needed: Status) {
+  if @status(id) != needed { fail refusal_when(@status(id)) }
 }
 
 // Returns what a reader gets.
 pub fn Cluster.look_up(self, id: MirrorId, tile: Tile) -> Content? {
-  @refuse_unless_serving(id)
-  (@mirror(id) else panic("it's serving")).look_up(tile)
+  @refuse_unless(id, :serving)
+  @nodes[id].mirror().look_up(tile)
 }
 
 fn Cluster.clock(self, id: MirrorId) -> Moment { @nodes[id].clock_at_start + @now }
@@ -138,9 +113,9 @@ pub fn Cluster.publish(edit self, id: MirrorId, tile: Tile, image: Image) {
 pub fn Cluster.withdraw(edit self, id: MirrorId, tile: Tile) { @write(id, tile, :marker) }
 
 fn Cluster.write(edit self, id: MirrorId, tile: Tile, take content: Content) {
-  @refuse_unless_serving(id)
+  @refuse_unless(id, :serving)
   now = @clock(id)
-  edit mirror = @mirror(id) else panic("it's serving")
+  edit mirror = @nodes[id].mirror()
   leaf = digests.leaf_of(tile, mirror.policy.depth)
   overwrote = write_log.held_of(mirror.buckets, leaf, tile)
   stamp = match content {
@@ -157,45 +132,44 @@ fn Cluster.write(edit self, id: MirrorId, tile: Tile, take content: Content) {
 // Call this whenever a bucket may have changed.
 fn Cluster.inspect(edit self, id: MirrorId, leaf: Branch) {
   @agreements.note_change(id, leaf)
-  :running(mirror) = @nodes[id].state else panic("only a running mirror changes")
-  bucket = mirror.buckets.get(leaf) else return  // A leaving mirror may have declined the patch.
+
+  // There may be none, if a leaving mirror has declined a patch.
+  bucket = @nodes[id].disk().get(leaf) else return
   @referee.inspect(@log, id, leaf, bucket.versions)
 }
 
 pub fn Cluster.crash(edit self, id: MirrorId) {
-  @refuse_if_gone(id)
-  mirror = @mirror(id) else fail Refusal.down
-  @nodes[id].state = :crashed(mirror.buckets)
-  @nodes[id].outbox = Outbox.new()  // It's only kept in memory.
+  if not @nodes[id].is_running() { fail refusal_when(@status(id)) }
+  @nodes[id].crash()
 }
 
 pub fn Cluster.restart(edit self, id: MirrorId) {
   @refuse_if_gone(id)
-  :crashed(saved) = @nodes[id].state else fail Refusal.already_running
-  @nodes[id].state = :running(Mirror.start(id, @roster.disk_of(id), @setup.policy, saved))
+  if @nodes[id].is_running() { fail Refusal.already_running }
+  @nodes[id].restart(@start_mirror(id, @nodes[id].disk()))
   @agreements.forget(id)
+}
+
+fn Cluster.start_mirror(self, id: MirrorId, saved: Saved) -> Mirror {
+  Mirror.start(id, @roster.disk_of(id), @setup.policy, saved)
 }
 
 pub fn Cluster.join(edit self, name: Text) {
   id = @roster.join()
   @names.push(name)
-  clock_at_start = Moment.epoch() + network.random_span(edit @clock_rng, @setup.skew)
-  @nodes.push(@empty_node(id, clock_at_start))
+  @nodes.push(Node.new(@start_mirror(id, Map()), draw_clock(edit @clock_rng, @setup.skew)))
+  @begin_filling(id)
+}
+
+// Call this when a mirror joins, starts again after a wipe, or is restored.
+fn Cluster.begin_filling(edit self, id: MirrorId) {
+  @nodes[id].begin_filling(@roster.edition, @now)
   @referee.begin_filling(@log, id)
 }
 
-fn Cluster.empty_node(self, id: MirrorId, clock_at_start: Moment) -> Node {
-  Node {
-    state: :running(Mirror.start(id, @roster.disk_of(id), @setup.policy, Map())),
-    clock_at_start,
-    survey: Survey.to_fill(@roster.edition),
-    filling_since: @now,
-  }
-}
-
-// Call this when any filling ends, or is cut short.
+// Call this just before any filling ends, or is cut short.
 fn Cluster.time_filling(edit self, id: MirrorId) {
-  if @nodes[id].filling_since.take() is some(start) {
+  if @nodes[id].filling_since() is some(start) {
     @longest_filling = max(@longest_filling, @now - start)
   }
 }
@@ -208,8 +182,8 @@ pub fn Cluster.wipe(edit self, id: MirrorId) -> List<Version> {
     @time_filling(id)
     @roster.replace_disk(id)
     @note_loss(id)
-    @nodes[id] = @empty_node(id, @nodes[id].clock_at_start)
-    @referee.begin_filling(@log, id)
+    @nodes[id] = Node.new(@start_mirror(id, Map()), @nodes[id].clock_at_start)
+    @begin_filling(id)
   } else {
     @remove(id)
   }
@@ -223,12 +197,12 @@ pub fn Cluster.retire(edit self, id: MirrorId) {
   if not @roster.is_staying(id) { fail Refusal.already_leaving }
   if not @roster.retire(id) { fail Refusal.too_few_would_stay }
   @time_filling(id)
-  @nodes[id].survey = Survey.to_hand_over(@roster.edition)
+  @nodes[id].begin_leaving(@roster.edition)
 }
 
 fn Cluster.remove(edit self, id: MirrorId) {
   @roster.remove(id)
-  @nodes[id] = Node { state: :gone, clock_at_start: @nodes[id].clock_at_start }
+  @nodes[id].go()
   @note_loss(id)
 }
 
@@ -256,7 +230,7 @@ fn Cluster.note_loss(edit self, id: MirrorId) {
   @agreements.forget(id)
   @referee.forget(id)
   for edit node in @nodes {
-    if edit node.survey is some(survey) { survey.note_loss(id, @roster.edition) }
+    if edit node.survey() is some(survey) { survey.note_loss(id, @roster.edition) }
   }
 }
 
@@ -268,11 +242,10 @@ pub fn Cluster.back_up(edit self, id: MirrorId) {
 // Adds the source's latest backup to a filling mirror's disk, and begins its survey again. Returns
 // how many tiles the backup has.
 pub fn Cluster.restore(edit self, id: MirrorId, source: MirrorId) -> Int {
-  status = @status(id)
-  if status is not :filling { fail (status.refusal else Refusal.serving) }
+  @refuse_unless(id, :filling)
   backup = @backups.get(source) else fail Refusal.no_backup
 
-  :running(mirror) = edit @nodes[id].state else panic("it's filling")
+  edit mirror = @nodes[id].mirror()
   for leaf, patch in backup.patches {
     sound = patch.without(@log.ledger(leaf).lineage().left_out(patch.seen))
     _ = mirror.receive(:finish(leaf, sound)) catch _ { panic("a backup suits any mirror") }
@@ -283,9 +256,9 @@ pub fn Cluster.restore(edit self, id: MirrorId, source: MirrorId) -> Int {
 
   // The backup may have images that a peer has withdrawn since this mirror caught up with it.
   @roster.note_restore()
-  @nodes[id].survey = Survey.to_fill(@roster.edition)
-  @referee.begin_filling(@log, id)
-  backup.tile_count()
+  tile_count = backup.tile_count()
+  @begin_filling(id)
+  tile_count
 }
 
 // Cuts these mirrors off from the rest, in place of any earlier split.
@@ -321,9 +294,11 @@ pub fn Cluster.run_for(edit self, span: Duration) {
 }
 
 fn Cluster.take_turn(edit self, id: MirrorId) {
+  if not @nodes[id].is_running() { return }
+
   now = @clock(id)
   @nodes[id].outbox = Outbox.new()
-  edit mirror = @mirror(id) else return
+  edit mirror = @nodes[id].mirror()
   purged = mirror.purge(now)
   message = mirror.begin_repair()
   for leaf in purged {
@@ -334,13 +309,13 @@ fn Cluster.take_turn(edit self, id: MirrorId) {
   partner = @roster.partner(id, @round)
   @send(id, partner, message)
 
-  edit survey = @nodes[id].survey else return
+  edit survey = @nodes[id].survey() else return
   for (peer, poll) in survey.polls(partner, @roster) { @send(id, peer, poll) }
 }
 
 fn Cluster.deliver(edit self, packet: Packet) {
   if not @network.connects(packet.from, packet.to)
-      or @mirror(packet.to) is none
+      or not @nodes[packet.to].is_running()
       or not @roster.heeds(packet.from, packet.sent_under) {
     @network.count_stopped()
     @trace_packet("-x", packet)
@@ -348,18 +323,8 @@ fn Cluster.deliver(edit self, packet: Packet) {
   }
 
   @trace_packet("->", packet)
-  edit node = @nodes[packet.to]
-  :running(mirror) = edit node.state else panic("it's running")
-  replies = (if edit node.survey is some(survey) {
-    survey.receive(edit mirror, @roster, packet.from, packet.sent_under, packet.message)
-  } else {
-    mirror.receive(packet.message)
-  }) catch _ {
-    if packet.sent_under < mirror.disk { return }  // The patch was made for the disk that it lost.
-    panic("patches go to the mirror that asked for them, and only a wipe makes it forget")
-  }
-
-  reply_checks.inspect_replies(mirror, packet.message, replies)
+  replies = @nodes[packet.to].receive(packet, @roster) else return
+  reply_checks.inspect_replies(@nodes[packet.to].mirror(), packet.message, replies)
   if packet.message is :offer(leaf, _) | :finish(leaf, _) { @inspect(packet.to, leaf) }
   for message in take replies {
     if @nodes[packet.to].outbox.admit(packet.from, message) {
@@ -367,18 +332,18 @@ fn Cluster.deliver(edit self, packet: Packet) {
     }
   }
 
-  if @nodes[packet.to].survey is some(survey) and survey.is_over(packet.to, @roster) {
+  if @nodes[packet.to].survey() is some(survey) and survey.is_over(packet.to, @roster) {
     @end_survey(packet.to, packet.from)
   }
 }
 
 // A filling mirror begins to serve, and a leaving one goes, after a message from that peer.
 fn Cluster.end_survey(edit self, id: MirrorId, peer: MirrorId) {
-  :running(mirror) = @nodes[id].state else panic("it has just had a message")
+  mirror = @nodes[id].mirror()
   if @roster.is_staying(id) {
     @referee.end_filling(@log, mirror)
-    @nodes[id].survey = none
     @time_filling(id)
+    @nodes[id].begin_serving()
   } else {
     referee.inspect_handover(
       mirror,
@@ -427,8 +392,7 @@ pub fn Cluster.finish(edit self) -> Duration {
   nothing = Map<Stamp, Version>()
   for leaf in @referee.leaves() {
     for id in @roster.members {
-      :running(mirror) = @nodes[id].state else panic("every member was restarted")
-      @referee.audit(@log, id, leaf, mirror.buckets.get(leaf)?.versions else nothing)
+      @referee.audit(@log, id, leaf, @nodes[id].disk().get(leaf)?.versions else nothing)
     }
   }
 
@@ -441,7 +405,7 @@ fn Cluster.run_calmly_until(edit self, is_done: fn(edit Cluster) -> Bool) -> Dur
   // there are mirrors. A survey may need to meet them all a few times more.
   start = @now
   quiet_from = max(start + @setup.policy.marker_life + @setup.skew, @network.last_delayed_arrival)
-  meetings = 1 + 3 * @nodes.count(node => node.survey is not none)
+  meetings = 1 + 3 * @nodes.count(node => node.survey() is not none)
   deadline = quiet_from + round_length * (@nodes.size + 2) * meetings
 
   @network.is_calm = true
@@ -455,9 +419,9 @@ fn Cluster.run_calmly_until(edit self, is_done: fn(edit Cluster) -> Bool) -> Dur
 }
 
 fn Cluster.can_survey_further(self) -> Bool {
-  running = @roster.members.filter(id => @mirror(id) is not none)
+  running = @roster.members.filter(id => @nodes[id].is_running())
   running.any(
-    id => @nodes[id].survey is some(survey)
+    id => @nodes[id].survey() is some(survey)
       and running.any(
         peer => peer != id and @network.connects(id, peer) and survey.needs(peer, @roster)
       )
@@ -467,7 +431,7 @@ fn Cluster.can_survey_further(self) -> Bool {
 fn Cluster.agrees(edit self) -> Bool {
   var firsts = Map<Bool, MirrorId>()  // The first running mirror on each side of the split.
   for id in 0..@nodes.size {
-    if @mirror(id) is none { continue }
+    if not @nodes[id].is_running() { continue }
 
     first = firsts.get_or_insert(@network.cut_off.has(id), id)
     if first != id and not @agreements.check((first, id), @nodes[first].disk(), @nodes[id].disk()) {
@@ -480,7 +444,7 @@ fn Cluster.agrees(edit self) -> Bool {
 
 fn Cluster.is_at_rest(edit self) -> Bool {
   @now >= @network.last_delayed_arrival
-    and not @nodes.any(node => node.state is :running(mirror) and mirror.has_markers())
+    and not @nodes.any(node => node.is_running() and node.mirror().has_markers())
     and @agrees()  // This comes last because it reads the disks.
 }
 

@@ -16,9 +16,7 @@ fn new_cluster(
   Cluster.new(["a", "b", "c"][..size].map(name => copy name), Setup { seed, policy, faults, skew })
 }
 
-fn Cluster.shows(self, id: MirrorId, tile: Tile) -> Content? {
-  (@mirror(id) else panic("it's running")).look_up(tile)
-}
+fn Cluster.shows(self, id: MirrorId, tile: Tile) -> Content? { @nodes[id].mirror().look_up(tile) }
 
 test "a tile reaches every mirror through a faulty network" {
   var cluster = new_cluster(3, stormy)
@@ -141,15 +139,21 @@ test "settling brings each side of a split to agree, even if the network was los
   expect not cluster.network.is_calm
 }
 
+// Crashes a serving mirror, and leaves it with another disk, of which nobody is told.
+fn Cluster.crash_with(edit self, id: MirrorId, disk: Saved) {
+  @nodes[id] = Node.new(@start_mirror(id, disk), @nodes[id].clock_at_start)
+  @crash(id)
+}
+
 // Restarts a mirror from a disk that has only this bucket, in the harbor's leaf.
 fn Cluster.swap_disk(edit self, id: MirrorId, bucket: Bucket) {
   leaf = digests.leaf_of(harbor, @setup.policy.depth)
-  @nodes[id].state = :crashed(Map.of_pairs([(leaf, bucket)]))
+  @crash_with(id, Map.of_pairs([(leaf, bucket)]))
   @restart(id)
 }
 
 fn Cluster.root(self, id: MirrorId) -> digests.Fingerprint {
-  (@mirror(id) else panic("it's running")).digest(digests.root).fingerprint
+  @nodes[id].mirror().digest(digests.root).fingerprint
 }
 
 test "mirrors whose fingerprints match haven't settled if their images differ" {
@@ -204,7 +208,7 @@ test "a wait that can never end is reported" {
 test "the referee catches a mirror that returns with a blank disk" {
   var cluster = new_cluster(3)
   cluster.publish(1, harbor, "docks".bytes)
-  cluster.nodes[1].state = :crashed(Map())
+  cluster.crash_with(1, Map())
 
   var explanation = ""
   _ = cluster.finish() catch Violation(violation) {
@@ -551,7 +555,7 @@ test "a write in a backup only outlives its last disk if it has been restored by
 
 // The tiles that a peer would send a mirror, if it were asked about every leaf.
 fn Cluster.wanted(self, id: MirrorId, peer: MirrorId) -> List<Tile> {
-  asker = @mirror(id) else panic("it's running")
+  asker = @nodes[id].mirror()
   var found = List<Tile>()
   for leaf, bucket in @nodes[peer].disk() {
     :ask(_, seen) = asker.descend(leaf) else panic("it's a leaf")
@@ -740,7 +744,7 @@ test "a settle takes time in step with what has changed, whoever is there to agr
 
 // A model of `agrees`, which reads all that every two mirrors have.
 fn Cluster.has_no_difference(self) -> Bool {
-  running = @roster.members.filter(id => @mirror(id) is not none)
+  running = @roster.members.filter(id => @nodes[id].is_running())
   disks = running.map(id => (id, @nodes[id].disk().filter((_, bucket) => bucket != Bucket.new())))
   disks.all(
     ((id, ours)) => disks.all(((peer, theirs)) => ours == theirs or not @network.connects(id, peer))

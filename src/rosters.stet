@@ -76,10 +76,16 @@ pub fn Roster.remove(edit self, id: MirrorId) {
   @members.retain(member => member != id)
 }
 
+// Says whether a message was sent before a mirror got the disk that it has now. An edition can be
+// compared with a disk's number, since a new disk is numbered by the edition that brings it in.
+pub fn Roster.predates_disk(self, id: MirrorId, sent_under: Edition) -> Bool {
+  sent_under < @disk_of(id)
+}
+
 // Says whether a message still counts. One from a disk that's been wiped or is gone doesn't, or it
 // could bring back a write that was listed as lost.
 pub fn Roster.heeds(self, sender: MirrorId, sent_under: Edition) -> Bool {
-  sent_under >= @disk_of(sender) and @membership(sender) is not :gone
+  not @predates_disk(sender, sent_under) and @membership(sender) is not :gone
 }
 
 // The member that this one begins a repair with in a round.

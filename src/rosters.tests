@@ -11,6 +11,7 @@ test "what a mirror sent before its wipe is ignored, and nothing else is" {
   roster.replace_disk(1)
   expect roster.heeds(0, before) and not roster.heeds(1, before) and roster.heeds(1, roster.edition)
   expect roster.disk_of(1) > 1
+  expect roster.predates_disk(1, before) and not roster.predates_disk(1, roster.edition)
 }
 
 test "two mirrors must stay, and one that's gone is neither heard nor called" {

@@ -2,8 +2,9 @@
 // them.
 import time
 import ./buckets { Content, Image }
-import ./cluster { Names, Status }
+import ./cluster { Names }
 import ./network { Span }
+import ./nodes { Status }
 import ./stamps { MirrorId }
 import ./tiles { Tile }
 

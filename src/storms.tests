@@ -40,11 +40,7 @@ test "the rules hold in any storm, and every mirror ends up showing the same map
   cluster = after(storm, Setup { ..setup_with(Int(seed)), policy })
 
   pool = List.filled_by(storm.tiles, numbered)
-  maps = List.filled_by(storm.mirrors, id => {
-    mirror = cluster.mirror(id) else panic("all have returned")
-    pool.map(tile => mirror.look_up(tile))
-  })
-
+  maps = List.filled_by(storm.mirrors, id => pool.map(tile => cluster.look_up(id, tile)))
   expect maps.all(map => map == maps[0])
   expect maps[0].count(shown => shown is not none) == cluster.log.live_tile_count()
 }
