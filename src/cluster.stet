@@ -14,11 +14,9 @@ import ./reply_checks
 import ./rosters { Roster }
 import ./stamps { MirrorId, Seen, Stamp }
 import ./tiles { Tile }
+import ./turns { Turn, round_length }
 import ./violations { Violation }
 import ./write_log { WriteLog }
-
-// Each mirror purges and begins a repair once in this time.
-const round_length = 1s
 
 // `skew` is the most that two mirrors' clocks differ by.
 pub data Setup { seed: Int, policy: Policy, faults: Faults, skew: Span, is_traced: Bool = false }
@@ -60,9 +58,7 @@ pub type Cluster {
   agreements: Agreements = Agreements.new(),
   backups: Map<MirrorId, Backup> = Map(),  // Each mirror's latest, which outlasts its disk.
   clock_rng: random.Rng,                   // Sets the clocks of mirrors that join.
-  round: Size = 0,
-  turn: MirrorId = 0,
-  turn_count: Size,  // A mirror that joins has its first turn in the next round.
+  next_turn: Turn,
 }
 
 pub fn Cluster.new(names: Names, setup: Setup) -> Cluster {
@@ -79,7 +75,7 @@ pub fn Cluster.new(names: Names, setup: Setup) -> Cluster {
     setup,
     nodes,
     clock_rng: random.stream(setup.seed, 2),
-    turn_count: names.size,
+    next_turn: Turn.first(names.size),
   }
 }
 
@@ -178,18 +174,17 @@ fn Cluster.time_filling(edit self, id: MirrorId) {
 pub fn Cluster.wipe(edit self, id: MirrorId) -> List<Version> {
   @refuse_if_gone(id)
   lost = @known_only_to(id)
-  if @roster.is_staying(id) {
-    @time_filling(id)
-    @roster.replace_disk(id)
-    @note_loss(id)
-    @nodes[id] = Node.new(@start_mirror(id, Map()), @nodes[id].clock_at_start)
-    @begin_filling(id)
-  } else {
-    @remove(id)
-  }
-
+  if @roster.is_staying(id) { @replace_disk(id) } else { @remove(id) }
   @referee.inspect_losses(@log, lost)
   @log.write_off(lost)
+}
+
+fn Cluster.replace_disk(edit self, id: MirrorId) {
+  @time_filling(id)
+  @roster.replace_disk(id)
+  @note_loss(id)
+  @nodes[id] = Node.new(@start_mirror(id, Map()), @nodes[id].clock_at_start)
+  @begin_filling(id)
 }
 
 pub fn Cluster.retire(edit self, id: MirrorId) {
@@ -243,22 +238,22 @@ pub fn Cluster.back_up(edit self, id: MirrorId) {
 // how many tiles the backup has.
 pub fn Cluster.restore(edit self, id: MirrorId, source: MirrorId) -> Int {
   @refuse_unless(id, :filling)
-  backup = @backups.get(source) else fail Refusal.no_backup
-
-  edit mirror = @nodes[id].mirror()
-  for leaf, patch in backup.patches {
-    sound = patch.without(@log.ledger(leaf).lineage().left_out(patch.seen))
-    _ = mirror.receive(:finish(leaf, sound)) catch _ { panic("a backup suits any mirror") }
-    @agreements.note_change(id, leaf)
-    @referee.inspect(@log, id, leaf, mirror.buckets[leaf].versions)
-    referee.inspect_restore(@log, mirror, leaf, patch.seen)
-  }
+  if not @backups.has(source) { fail Refusal.no_backup }
+  for leaf in @backups[source].patches.keys() { @restore_leaf(id, source, leaf) }
 
   // The backup may have images that a peer has withdrawn since this mirror caught up with it.
   @roster.note_restore()
-  tile_count = backup.tile_count()
   @begin_filling(id)
-  tile_count
+  @backups[source].tile_count()
+}
+
+fn Cluster.restore_leaf(edit self, id: MirrorId, source: MirrorId, leaf: Branch) {
+  patch = @backups[source].patches[leaf]
+  sound = patch.without(@log.ledger(leaf).lineage().left_out(patch.seen))
+  edit mirror = @nodes[id].mirror()
+  _ = mirror.receive(:finish(leaf, sound)) catch _ { panic("a backup suits any mirror") }
+  referee.inspect_restore(@log, mirror, leaf, patch.seen)
+  @inspect(id, leaf)
 }
 
 // Cuts these mirrors off from the rest, in place of any earlier split.
@@ -272,20 +267,14 @@ pub fn Cluster.heal(edit self) { @network.cut_off.clear() }
 pub fn Cluster.run_for(edit self, span: Duration) {
   end = @now + span
   loop {
-    // The mirrors' turns are spread evenly over each round.
-    next_turn = round_length * @round + round_length * (@turn + 1) / @turn_count
-    if @network.land(min(next_turn, end)) is some(flight) {
+    turn_time = @next_turn.time()
+    if @network.land(min(turn_time, end)) is some(flight) {
       @now = flight.arrival
-      @deliver(flight.packet)
-    } else if next_turn <= end {
-      @now = next_turn
-      @take_turn(@turn)
-      @turn += 1
-      if @turn == @turn_count {
-        @round += 1
-        @turn = 0
-        @turn_count = @nodes.size
-      }
+      @land(flight.packet)
+    } else if turn_time <= end {
+      @now = turn_time
+      @take_turn(@next_turn.mirror)
+      @next_turn.advance(@nodes.size)
     } else {
       @now = end
       return
@@ -306,58 +295,70 @@ fn Cluster.take_turn(edit self, id: MirrorId) {
     @inspect(id, leaf)
   }
 
-  partner = @roster.partner(id, @round)
+  partner = @roster.partner(id, @next_turn.round)
   @send(id, partner, message)
 
   edit survey = @nodes[id].survey() else return
   for (peer, poll) in survey.polls(partner, @roster) { @send(id, peer, poll) }
 }
 
-fn Cluster.deliver(edit self, packet: Packet) {
-  if not @network.connects(packet.from, packet.to)
-      or not @nodes[packet.to].is_running()
-      or not @roster.heeds(packet.from, packet.sent_under) {
+// A message has crossed the network, but things may have changed since it was sent.
+fn Cluster.land(edit self, packet: Packet) {
+  if @network.connects(packet.from, packet.to)
+      and @nodes[packet.to].is_running()
+      and @roster.heeds(packet.from, packet.sent_under) {
+    @trace_packet("->", packet)
+    @deliver(packet)
+  } else {
     @network.count_stopped()
     @trace_packet("-x", packet)
-    return
   }
+}
 
-  @trace_packet("->", packet)
-  replies = @nodes[packet.to].receive(packet, @roster) else return
-  reply_checks.inspect_replies(@nodes[packet.to].mirror(), packet.message, replies)
-  if packet.message is :offer(leaf, _) | :finish(leaf, _) { @inspect(packet.to, leaf) }
+fn Cluster.deliver(edit self, packet: Packet) {
+  (id, peer) = (packet.to, packet.from)
+  replies = @nodes[id].receive(packet, @roster) else return
+  @inspect_delivery(id, packet.message, replies)
+  @reply(id, peer, replies)
+  if @nodes[id].survey() is some(survey) and survey.is_over(id, @roster) { @end_survey(id, peer) }
+}
+
+fn Cluster.inspect_delivery(edit self, id: MirrorId, heard: Message, replies: [Message]) {
+  reply_checks.inspect_replies(@nodes[id].mirror(), heard, replies)
+  if heard is :offer(leaf, _) | :finish(leaf, _) { @inspect(id, leaf) }
+}
+
+fn Cluster.reply(edit self, id: MirrorId, peer: MirrorId, take replies: List<Message>) {
   for message in take replies {
-    if @nodes[packet.to].outbox.admit(packet.from, message) {
-      @send(packet.to, packet.from, message)
-    }
-  }
-
-  if @nodes[packet.to].survey() is some(survey) and survey.is_over(packet.to, @roster) {
-    @end_survey(packet.to, packet.from)
+    if @nodes[id].outbox.admit(peer, message) { @send(id, peer, message) }
   }
 }
 
 // A filling mirror begins to serve, and a leaving one goes, after a message from that peer.
 fn Cluster.end_survey(edit self, id: MirrorId, peer: MirrorId) {
-  mirror = @nodes[id].mirror()
-  if @roster.is_staying(id) {
-    @referee.end_filling(@log, mirror)
-    @time_filling(id)
-    @nodes[id].begin_serving()
-  } else {
-    referee.inspect_handover(
-      mirror,
-      if @roster.is_staying(peer) { @nodes[peer].disk() } else { Saved() },
-    )
-    @remove(id)
-  }
-
+  if @status(id) is :filling { @end_filling(id) } else { @end_leaving(id, peer) }
   if @setup.is_traced { @announce("  {@names[id]} is {@status(id).name}") }
+}
+
+fn Cluster.end_filling(edit self, id: MirrorId) {
+  @referee.end_filling(@log, @nodes[id].mirror())
+  @time_filling(id)
+  @nodes[id].begin_serving()
+}
+
+// Unlike a wipe, this loses no write, since the heir has heard of them all.
+fn Cluster.end_leaving(edit self, id: MirrorId, heir: MirrorId) {
+  // An heir that isn't staying can keep nothing, so it counts as having an empty disk.
+  referee.inspect_handover(
+    @nodes[id].mirror(),
+    if @roster.is_staying(heir) { @nodes[heir].disk() } else { Saved() },
+  )
+  @remove(id)
 }
 
 fn Cluster.send(edit self, from: MirrorId, to: MirrorId, take message: Message) {
   packet = Packet { from, to, sent_under: @roster.edition, message }
-  if not @network.send(@now, packet) { @trace_packet("-x", packet) }
+  if @network.send(@now, packet) is some(lost) { @trace_packet("-x", lost) }
 }
 
 fn Cluster.trace_packet(self, arrow: Str, packet: Packet) {

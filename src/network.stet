@@ -65,12 +65,12 @@ pub fn Network.connects(self, a: MirrorId, b: MirrorId) -> Bool {
   @cut_off.has(a) == @cut_off.has(b)
 }
 
-// Returns false if the message was lost.
-pub fn Network.send(edit self, now: Duration, take packet: Packet) -> Bool {
+// Gives the packet back if it was lost, so that a trace can show it without keeping a copy.
+pub fn Network.send(edit self, now: Duration, take packet: Packet) -> Packet? {
   @traffic.count(packet.message)
   if not @connects(packet.from, packet.to) or @happens(@faults.loss) {
     @traffic.lost += 1
-    return false
+    return packet
   }
 
   if @happens(@faults.repeat) {
@@ -79,7 +79,7 @@ pub fn Network.send(edit self, now: Duration, take packet: Packet) -> Bool {
   }
 
   @launch(now, packet)
-  true
+  none
 }
 
 fn Network.launch(edit self, now: Duration, take packet: Packet) {

@@ -34,7 +34,7 @@ test "a calm network delivers each message once, in order" {
 
 test "nothing arrives early" {
   var network = Network.new(Faults {}, random.new(1))
-  expect network.send(1s, packet(0, 1))
+  expect network.send(1s, packet(0, 1)) is none
   expect network.land(1009ms) is none
   expect network.land(1010ms)?.packet.value == packet(0, 1)
 }
@@ -42,6 +42,6 @@ test "nothing arrives early" {
 test "a split stops messages between its sides, and not within them" {
   var network = Network.new(Faults {}, random.new(1))
   network.cut_off = Set.of([2, 3])
-  expect network.send(0s, packet(0, 1)) and network.send(0s, packet(2, 3))
-  expect not network.send(0s, packet(1, 2)) and not network.send(0s, packet(3, 0))
+  for within in [packet(0, 1), packet(2, 3)] { expect network.send(0s, within) is none }
+  for across in [packet(1, 2), packet(3, 0)] { expect network.send(0s, across) == across }
 }
