@@ -32,7 +32,7 @@ test "a calm network delivers each message once, in order" {
   expect network.carry_burst().map(flight => flight.packet.from) == List.filled_by(1000, n => n)
 }
 
-test "nothing arrives early" {
+test "no message arrives early" {
   var network = Network.new(Faults {}, random.new(1))
   expect network.send(1s, packet(0, 1)) is none
   expect network.land(1009ms) is none

@@ -108,7 +108,7 @@ test "a filling mirror may not begin to serve without a live tile, or before it 
   expect serve_after(Edit.all, []) fails Violation { offense: :served_early, .. }
 }
 
-test "a mirror that has filled may never hold what an earlier write replaced, but a later may wait" {
+test "a mirror that has filled may hold an old copy only if it was replaced after filling began" {
   var mirror = new_mirror(0, depth: 0)
   _ = mirror.publish(harbor, "docks".bytes, at(0))
   var game = game_after([:first])

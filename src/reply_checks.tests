@@ -21,7 +21,7 @@ test "a mirror may descend only into a branch whose fingerprint it was sent, and
   expect inspect_replies(mirror, :compare([elsewhere]), [reply]) fails needless
 }
 
-test "a survey may descend only into a branch that it disputes, too" {
+test "a survey may descend only into a branch that it disputes" {
   mirror = mirror_with_harbor()
   leaf = mirror.leaf_of(harbor)
   (branch, reply) = each((root, Message.poll(root.children())), (leaf, mirror.descend(leaf)))

@@ -52,7 +52,7 @@ test "storms do reach the hard case, where an old copy returns after its marker 
     >= 10
 }
 
-test "a storm that's over before any marker expires doesn't reach the hard case" {
+test "no old copy outlives its marker in a storm that's over before any marker expires" {
   expect after(small, setup_with(each(0..5), marker_life: 5m)).referee.dropped_without_marker == 0
 }
 
