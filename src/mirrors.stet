@@ -11,7 +11,7 @@ part repair
 // All mirrors must use the same depth. Any marker life is safe, even 0s.
 pub data Policy { depth: Depth, marker_life: Duration }
 
-// What survives a crash: a bucket for each leaf that the mirror has heard of a write to.
+// All of a Mirror that survives a crash: a bucket for each leaf that it has heard of a write to.
 pub type Saved = Map<Branch, Bucket>
 
 // What's worked out from the buckets, and only kept in memory.

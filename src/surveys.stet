@@ -8,12 +8,15 @@
 //   tell   the answer. A branch that matches is closed, and any other gives way to its children
 //   ask    at an open leaf that differs, an ordinary repair, whose patch can close the leaf
 //
-// Later writes don't reopen a branch, so there's only so much to do. A survey is saved with the
-// buckets, and outlasts a crash.
+// What publishers write afterward doesn't reopen a branch, so there's only so much to do. But a
+// leaving mirror reopens a leaf when it takes a patch from another that's leaving, and the loss of
+// a peer's disk can undo some or all of a survey.
+//
+// A survey has to outlast a crash. It isn't in Saved, so a mirror's Node keeps it beside that.
 import ./digests { Branch }
 import ./mirrors { Digest, Message, Mirror }
 import ./rosters { Edition, Roster }
-import ./stamps { MirrorId, Stamp }
+import ./stamps { MirrorId, Seen, Stamp }
 
 // After this many rounds with no answer, a peer is only polled about one branch until it answers.
 // Otherwise each round of a long absence would cost as much as all that's open.
@@ -23,7 +26,8 @@ type Goal = fill | hand_over
 
 pub type Survey {
   goal: Goal,
-  since: Edition,                            // Messages that were sent before it close nothing.
+  // A `tell` that was sent before this closes nothing. Nor does a patch, except in a handover.
+  since: Edition,
   open: Map<MirrorId, Set<Branch>> = Map(),  // It has no entry for a peer until it begins with it.
   unanswered: Map<MirrorId, Int> = Map(),    // Rounds since each peer last answered a poll.
 }
@@ -150,28 +154,53 @@ pub fn Survey.receive(
       edit open = @open.get(sender) else return []
       narrow(edit open, mirror, theirs)
     }
-    :offer(leaf, _) | :finish(leaf, _) if @goal is :fill => {
-      replies = mirror.receive(message)
-      if sent_under >= @since { @close(sender, leaf) }
-      replies
-    }
-    // A leaving mirror takes nothing from those that stay, or it could always have more to hand on.
-    :offer(leaf, patch) | :finish(leaf, patch) if roster.is_staying(sender) => {
-      if mirror.is_covered_by(leaf, patch.seen) {
-        @close(sender, leaf)
-      } else if message is :offer(_, _) {
-        return [:finish(leaf, mirror.patch_for(leaf, patch.seen))]
-      }
-
-      []
-    }
-    // What it takes from another leaving mirror has to be handed on too.
-    :offer(leaf, _) | :finish(leaf, _) => {
-      @reopen(leaf)
-      mirror.receive(message)
+    :offer(leaf, patch) | :finish(leaf, patch) => match @goal {
+      :fill => @fill_leaf(edit mirror, sender, sent_under, leaf, message)
+      :hand_over => @hand_over_leaf(edit mirror, roster, sender, leaf, patch.seen, message)
     }
     :compare(_) | :ask(_, _) | :poll(_) | :tell(_) => mirror.receive(message)
   }
+}
+
+// A filling mirror takes in every patch, and a recent one closes its leaf.
+fn Survey.fill_leaf(
+  edit self,
+  edit mirror: Mirror,
+  sender: MirrorId,
+  sent_under: Edition,
+  leaf: Branch,
+  message: Message,
+) -> List<Message> {
+  replies = mirror.receive(message)
+  if sent_under >= @since { @close(sender, leaf) }
+  replies
+}
+
+// A leaving mirror closes a leaf once a staying peer has seen all that it has there. The patch may
+// be of any age, since a disk never forgets what it has seen.
+fn Survey.hand_over_leaf(
+  edit self,
+  edit mirror: Mirror,
+  roster: Roster,
+  sender: MirrorId,
+  leaf: Branch,
+  sender_has_seen: Seen,
+  message: Message,
+) -> List<Message> {
+  // What it takes from another leaving mirror has to be handed on too.
+  if not roster.is_staying(sender) {
+    @reopen(leaf)
+    return mirror.receive(message)
+  }
+
+  // It takes nothing from those that stay, or it could always have more to hand on.
+  if mirror.is_covered_by(leaf, sender_has_seen) {
+    @close(sender, leaf)
+  } else if message is :offer(_, _) {
+    return [:finish(leaf, mirror.patch_for(leaf, sender_has_seen))]
+  }
+
+  []
 }
 
 fn Survey.reopen(edit self, leaf: Branch) {
