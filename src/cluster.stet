@@ -14,6 +14,7 @@ import ./outboxes { Outbox }
 import ./referee { Referee }
 import ./reply_checks
 import ./rosters { Roster }
+import ./seeds { Stream }
 import ./stamps { MirrorId, Seen, Stamp }
 import ./tiles { Tile }
 import ./turns { Turn, round_length }
@@ -67,7 +68,7 @@ pub type Cluster {
 }
 
 pub fn Cluster.new(names: Names, setup: Setup) -> Cluster {
-  var rng = random.new(setup.seed)
+  var rng = Stream.network.open(setup.seed)
   nodes = List.filled_by(names.size, id => {
     Node.new(Mirror.start(id, id, setup.policy, Map()), draw_clock(edit rng, setup.skew))
   })
@@ -79,7 +80,7 @@ pub fn Cluster.new(names: Names, setup: Setup) -> Cluster {
     roster: Roster.new(names.size),
     setup,
     nodes,
-    clock_rng: random.stream(setup.seed, 2),
+    clock_rng: Stream.joining_clocks.open(setup.seed),
     next_turn: Turn.first(names.size),
   }
 }

@@ -5,6 +5,7 @@ import random
 import unicode
 import ./cluster { Cluster, Names, Refusal }
 import ./network { Percent, Span, random_span }
+import ./seeds { Stream }
 import ./stamps { MirrorId }
 import ./tiles
 
@@ -27,8 +28,7 @@ pub data Storm {
 
 pub Storm is cli.Cli
 
-// Crashes are numbered, so that each restart finds its mirror. `pick` chooses one, by counting
-// around the members of the moment.
+// Crashes are numbered, so that each restart finds its mirror. For `pick`, see `picked_member`.
 type Event =
   | write
   | crash(number: Size, pick: Int)
@@ -48,7 +48,13 @@ data Tally {
   wiped: Int = 0,
   retired: Int = 0,
   lost_writes: Int = 0,
-  victims: Map<Size, MirrorId> = Map(),  // The mirror that each crash picked.
+}
+
+// What a storm has to remember from one event to the next.
+data Progress {
+  rng: random.Rng,
+  tally: Tally = Tally {},
+  victims: Map<Size, MirrorId> = Map(),  // The mirror that each crash picked, by its number.
 }
 
 pub fn Storm.names(self) -> Names { List.filled_by(@mirrors, name_of) }
@@ -57,26 +63,26 @@ fn name_of(id: MirrorId) -> Text { "m{id + 1}" }
 
 // Runs the storm, lets the cluster recover, and describes how it went.
 pub fn Storm.run(self, edit cluster: Cluster, seed: Int) -> Text {
-  var rng = random.stream(seed, 1), tally = Tally {}  // The network has a stream of its own.
-  for (time, event) in @schedule(edit rng) {
+  var progress = Progress { rng: Stream.storm.open(seed) }
+  for (time, event) in @schedule(edit progress.rng) {
     cluster.run_for(time - cluster.now)
 
     // Outages may overlap, so a crash or a restart can be refused too.
-    @carry_out(event, edit cluster, edit rng, edit tally) catch Refusal(_) {
-      if event is :write { tally.refused_writes += 1 }
+    @carry_out(event, edit cluster, edit progress) catch Refusal(_) {
+      if event is :write { progress.tally.refused_writes += 1 }
     }
   }
 
   cluster.run_for(@length - cluster.now)
   time_to_agree = cluster.finish()
-  @report(cluster, tally, time_to_agree)
+  @report(cluster, progress.tally, time_to_agree)
 }
 
 fn Storm.schedule(self, edit rng: random.Rng) -> List<(Duration, Event)> {
   var events = List<(Duration, Event)>()
   for _ in 0..@writes { events.push((random_span(edit rng, @length), :write)) }
   for number in 0..@crashes {
-    pick = rng.below(@mirrors + @joins)
+    pick = rng.below(@mirrors + @joins)  // There are never more members than this.
     events.append(@draw_outage(edit rng, :crash(number, pick), :restart(number)))
   }
 
@@ -100,13 +106,9 @@ fn Storm.draw_outage(
   [(start, begin), (start + random_span(edit rng, @outage), end)]
 }
 
-fn Storm.carry_out(
-  self,
-  event: Event,
-  edit cluster: Cluster,
-  edit rng: random.Rng,
-  edit tally: Tally,
-) {
+fn Storm.carry_out(self, event: Event, edit cluster: Cluster, edit progress: Progress) {
+  edit rng = progress.rng
+  edit tally = progress.tally
   match event {
     :write => {
       id = any_member(cluster, edit rng)
@@ -120,12 +122,12 @@ fn Storm.carry_out(
       }
     }
     :crash(number, pick) => {
-      id = cluster.roster.members[pick % cluster.roster.members.size]
-      tally.victims[number] = id
+      id = picked_member(cluster, pick)
+      progress.victims[number] = id
       cluster.crash(id)
       tally.crashes += 1
     }
-    :restart(number) => cluster.restart(tally.victims[number])
+    :restart(number) => cluster.restart(progress.victims[number])
     :split => {
       count = rng.between(1, cluster.roster.members.size - 1)
       cluster.split(rng.sample(cluster.roster.members, count))
@@ -148,6 +150,13 @@ fn Storm.carry_out(
 
 fn any_member(cluster: Cluster, edit rng: random.Rng) -> MirrorId {
   cluster.roster.members[rng.below(cluster.roster.members.size)]
+}
+
+// A crash's mirror is drawn with the schedule, and not by `any_member` when the crash comes, only
+// so that each seed keeps the run that it had before mirrors could come and go. Who the members
+// will be isn't known that early, so a pick counts around those of the moment.
+fn picked_member(cluster: Cluster, pick: Int) -> MirrorId {
+  cluster.roster.members[pick % cluster.roster.members.size]
 }
 
 fn Storm.report(self, cluster: Cluster, tally: Tally, time_to_agree: Duration) -> Text {
