@@ -2,6 +2,7 @@
 # Restores a large map from a backup that has lost writes in most of its leaves. The only images that
 # travel afterward have to be those that the lost writes had replaced or withdrawn.
 set -eu
+. "$(dirname "$0")/helpers.sh"
 
 awk 'BEGIN {
   print "mirrors a b"
@@ -17,8 +18,7 @@ awk 'BEGIN {
   print "backup a\nwipe a\nrestore a from a"
 }' > script
 
-timeout 120 "$PROGRAM" play script --trace > out
-grep -qx 'All rules held.' out
+run_within 120 play script --trace
 sed '1,/restore a from a/d' out > after
 grep -qx ' *| tiles in the backup: 100000' after
 test "$(grep -c '/0  *roads  *roads$' after)" = 100000

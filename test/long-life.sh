@@ -2,11 +2,7 @@
 # A round's cost has to follow what happens in it, and not how much the mirrors hold. These runs go
 # on for months with a large map. Each takes seconds, and would take minutes if a round read it all.
 set -eu
-
-run() {
-  timeout 120 "$PROGRAM" "$@" > out || { echo "failed or too slow: $*"; exit 1; }
-  grep -qx 'All rules held.' out
-}
+. "$(dirname "$0")/helpers.sh"
 
 awk 'BEGIN {
   print "mirrors a b"
@@ -20,8 +16,8 @@ awk 'BEGIN {
 }' > script
 
 # The markers outlast the script's wait in the first run, and are gone for all of it in the second.
-run play script --depth 5 --marker-life 180d
-run play script --depth 5 --marker-life 1m
+run_within 120 play script --depth 5 --marker-life 180d
+run_within 120 play script --depth 5 --marker-life 1m
 
 # Here no round is quiet for long: markers are written one by one, and a month later purged that way.
 awk 'BEGIN {
@@ -33,4 +29,4 @@ awk 'BEGIN {
   }
 }' > script
 
-run play script --depth 5 --marker-life 30d
+run_within 120 play script --depth 5 --marker-life 30d

@@ -1,12 +1,12 @@
 #!/bin/sh
-# Tests the output and exit codes of the built program, $PROGRAM. It runs in an empty folder.
+# Tests the output and exit codes of the built program.
 set -eu
 here=$(dirname "$0")
+. "$here/helpers.sh"
 
-"$PROGRAM" play "$here/../examples/long-absence.txt" > out
+run play "$here/../examples/long-absence.txt"
 diff "$here/long-absence.out" out
-"$PROGRAM" play - < "$here/../examples/rivals.txt" > out
-grep -qx 'All rules held.' out
+run play - < "$here/../examples/rivals.txt"
 
 code=0
 printf 'mirrors a b\nexpect a 0/0/0 withdrawn\n' | "$PROGRAM" play - > out 2> err || code=$?
