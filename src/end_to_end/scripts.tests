@@ -7,6 +7,19 @@ const long_absence_output: [u8] = embed "../../test/long-absence.out"
 const rivals: [u8] = embed "../../examples/rivals.txt"
 const new_for_old: [u8] = embed "../../examples/new-for-old.txt"
 const last_night: [u8] = embed "../../examples/last-night.txt"
+const readme: [u8] = embed "../../README.md"
+
+// Returns the README's text from the first `start` to the next `end`.
+fn quoted(start: Str, end: Str) -> Text {
+  (readme.utf8_lossy().cut_text(start).1 else panic("the README has it")).cut_text(end).0
+}
+
+test "the README's example prints what the README shows" with scenarios {
+  with_tool(() => {
+    expect run_command("play -", input: quoted("tmp/main play - <<'END'\n", "END\n"))
+      == CommandResult { stdout: quoted("```text\n", "```") }
+  })
+}
 
 test "a script prints its steps and tables" with scenarios {
   with_tool(() => {
