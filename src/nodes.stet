@@ -81,15 +81,18 @@ pub fn Node.go(edit self) {
   @outbox = Outbox.new()
 }
 
+// Moves the phase out, for a new condition to have. A copy would be slow if its survey is large.
+fn Node.take_phase(edit self) -> Phase { replace(edit @phase(), :serving) }
+
 pub fn Node.crash(edit self) {
-  phase = replace(edit @phase(), :serving)
+  phase = @take_phase()
   @condition = :crashed(@disk(), phase)
   @outbox = Outbox.new()  // It's only kept in memory.
 }
 
 // Runs a mirror that has been started from this node's disk.
 pub fn Node.restart(edit self, take mirror: Mirror) {
-  phase = replace(edit @phase(), :serving)
+  phase = @take_phase()
   @condition = :running(mirror, phase)
 }
 
