@@ -182,6 +182,48 @@ test "a mirror's latest backup outlasts its retirement, and can be used again" w
   expect_play(script, output)
 }
 
+test "a backup taken while a mirror is down can be restored once it's gone" with scenarios {
+  script = """
+    mirrors a b c
+    publish c 1/0/0 x
+    wait 1m
+    crash c
+    backup c
+    restart c
+    retire c
+    wait 1m
+    expect c gone
+    wipe a
+    restore a from c
+    expect a filling
+    wait 1m
+    expect a serving
+    """
+
+  output = """
+        0.000s  publish c 1/0/0 x
+        0.000s  wait 1m
+       60.000s  crash c
+       60.000s  backup c
+       60.000s  restart c
+       60.000s  retire c
+       60.000s  wait 1m
+      120.000s  expect c gone
+      120.000s  wipe a
+      120.000s  restore a from c
+                | tiles in the backup: 1
+      120.000s  expect a filling
+      120.000s  wait 1m
+      180.000s  expect a serving
+      180.000s  the end: every mirror returns, the network settles and all markers expire
+                | tile   a  b  c
+                | 1/0/0  x  x  (gone)
+    All rules held.
+    """
+
+  expect_play(script, output)
+}
+
 test "a leaving mirror can be backed up, and a gone one can't" with scenarios {
   script = """
     mirrors lima oslo tokyo

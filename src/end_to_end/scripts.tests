@@ -109,6 +109,42 @@ test "images that differ only after a # aren't taken for the same" with scenario
   })
 }
 
+test "an image named (absent) is published and repaired like any other" with scenarios {
+  script = """
+    mirrors a b
+    publish a 1/0/0 (absent)
+    wait 1m
+    expect b 1/0/0 shows (absent)
+    """
+
+  output = """
+        0.000s  publish a 1/0/0 (absent)
+        0.000s  wait 1m
+       60.000s  expect b 1/0/0 shows (absent)
+       60.000s  the end: every mirror returns, the network settles and all markers expire
+                | tile   a         b
+                | 1/0/0  (absent)  (absent)
+    All rules held.
+    """
+
+  expect_play(script, output)
+}
+
+test "an image named (absent) isn't taken for no image" with scenarios {
+  script = """
+    mirrors a b
+    publish a 1/0/0 (absent)
+    expect a 1/0/0 absent
+    """
+
+  output = """
+        0.000s  publish a 1/0/0 (absent)
+        0.000s  expect a 1/0/0 absent
+    """
+
+  expect_play(script, output, error: "line 3: found (absent)")
+}
+
 test "a script stops with exit code 1 at a refusal or an unmet expectation" with scenarios {
   with_tool(() => {
     start = "mirrors a b\npublish a 0/0/0 world\n"
@@ -145,5 +181,13 @@ test "a script with a tile that's off the map is refused before any step is take
     problem = "a tile is ZOOM/X/Y, with ZOOM from 0 to 30, and X and Y below 2^ZOOM"
     expect run_command("play - --loss 0 --late 0 --skew 0s", input: script)
       == CommandResult { exit_code: 2, stderr: "mirrors: line 3: {problem}\n" }
+  })
+}
+
+test "a script that waits for over a year is refused" with scenarios {
+  with_tool(() => {
+    problem = "expected a time from 0s to a year, such as 500ms, 30s or 2h"
+    expect run_command("play - --loss 0 --late 0 --skew 0s", input: "mirrors a b\nwait 400d\n")
+      == CommandResult { exit_code: 2, stderr: "mirrors: line 2: {problem}\n" }
   })
 }
